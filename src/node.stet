@@ -1,0 +1,13 @@
+// The form that reasoning takes between the caller's derivation and the argument's lines.
+//
+// Every pass works on a list of nodes that refer to each other by position. A node comes after all
+// that it refers to, and the goal is last.
+
+pub data Node {
+  kind: Kind,
+  step: Size,  // Its position among the derivation's steps. A block has its conclusion's.
+  premises: List<Size> = [],  // A block has just one, which is its conclusion.
+}
+
+// A block holds its assumptions, of which there's at least one.
+pub type Kind = fact | assumption | inference | block(List<Size>)
