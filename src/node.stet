@@ -11,3 +11,13 @@ pub data Node {
 
 // A block holds its assumptions, of which there's at least one.
 pub type Kind = fact | assumption | inference | block(List<Size>)
+
+// Returns this node as it would be in another list, where each node has moved to its `positions`.
+pub fn Node.moved(self, positions: [Size]) -> Node {
+  kind: Kind = match @kind {
+    :block(assumptions) => :block(assumptions.map(at => positions[at]))
+    else => @kind
+  }
+
+  Node { ..self, kind, premises: @premises.map(at => positions[at]) }
+}

@@ -1,0 +1,40 @@
+import ./resolving { resolve }
+import ./sketching { derivation_of, sketch_of }
+
+fn laid_out(sketch: Str, max_size: Size? = none) -> Text {
+  derivation = derivation_of(sketch)
+  sketch_of(derivation, lay_out(resolve(derivation, "G"), max_size))
+}
+
+test "a fact is stated just before the conclusion that first uses it" {
+  expect laid_out("E!; F!; L < F; G < E L") == "F L(F) E G(E L)"
+}
+
+test "a lemma that two cases share is lifted out of both" {
+  expect laid_out("F!; A?; B?; L < F; X < A L; Y < B L; G < A:X B:Y")
+    == "F L(F) [ A X(A L) :X] [ B Y(B L) :Y] G(:X :Y)"
+}
+
+test "a lemma is lifted no further than the assumption that it depends on" {
+  expect laid_out("A?; B?; L < A; X < B L; Y < B:X; G < A:Y")
+    == "[ A L(A) [ B X(B L) :X] Y(:X) :Y] G(:Y)"
+}
+
+test "a whole block is lifted out of another, even one that makes the same assumption" {
+  expect laid_out("A?; X < A; L < A:X; Y < X L; G < A:Y")
+    == "[ A X(A) :X] L(:X) [ A X(A) Y(X L) :Y] G(:Y)"
+}
+
+test "a block keeps all of its assumptions, in the order given" {
+  expect laid_out("A?; B?; C?; X < A; G < C,A,B:X") == "[ C A B X(A) :X] G(:X)"
+}
+
+test "an assumption that's also used outside its block is refused" {
+  expect laid_out("A?; X < A; L < A:X; G < L X") fails :open_assumption(0)
+  expect laid_out("G?") fails :open_assumption(0)
+}
+
+test "the limit counts steps and blocks" {
+  expect laid_out("A?; X < A; G < A:X", 4) == "[ A X(A) :X] G(:X)"
+  expect laid_out("A?; X < A; G < A:X", 3) fails :too_large(3)
+}
