@@ -2,10 +2,30 @@
 
 pub module
 
-import ./src/derivation
+import ./src/arranging { arrange }
+import ./src/derivation as derivations
+import ./src/line
+import ./src/numbering { number_lines }
 import ./src/problem
+import ./src/writing { write_lines }
 
-pub type Derivation = derivation.Derivation
-pub type Block = derivation.Block
+pub type Derivation = derivations.Derivation
+pub type Block = derivations.Block
+pub type Options = arranging.Options
 pub type Problem = problem.Problem
 pub type Mention = problem.Mention
+pub type Line = line.Line
+pub type Role = line.Role
+pub type Citation = line.Citation
+pub type Span = line.Span
+
+// The last line states the goal.
+pub type Argument { pub readonly lines: List<Line> }
+
+// Builds the argument for the step whose id is `goal`.
+pub fn explain(derivation: Derivation, goal: Str, options: Options = Options {}) -> Argument
+    fails Problem {
+  var lines = write_lines(derivation, arrange(derivation, goal, options))
+  number_lines(edit lines)
+  Argument { lines }
+}

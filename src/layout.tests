@@ -30,11 +30,11 @@ test "a block keeps all of its assumptions, in the order given" {
 }
 
 test "an assumption that's also used outside its block is refused" {
-  expect laid_out("A?; X < A; L < A:X; G < L X") fails :open_assumption(0)
-  expect laid_out("G?") fails :open_assumption(0)
+  expect laid_out("A?; X < A; L < A:X; G < L X") fails Refusal.open_assumption(0)
+  expect laid_out("G?") fails Refusal.open_assumption(0)
 }
 
 test "the limit counts steps and blocks" {
   expect laid_out("A?; X < A; G < A:X", 4) == "[ A X(A) :X] G(:X)"
-  expect laid_out("A?; X < A; G < A:X", 3) fails :too_large(3)
+  expect laid_out("A?; X < A; G < A:X", 3) fails Refusal.too_large(3)
 }

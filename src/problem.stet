@@ -8,7 +8,9 @@ pub type Problem =
   | unknown_step(Mention)
   | unknown_rule(Mention)
   | not_an_assumption(Mention)
-  | circular(List<Text>)  // Each step relies on the next, and the last on the first.
+  | circular(List<Text>)   // Each step relies on the next, and the last on the first.
+  | open_assumption(Text)  // The goal relies on it outside any block that assumes it.
+  | too_large(Size)        // This holds the max_size that was passed.
 
 // A name that a step gave as its rule, or as something that it relies on.
 pub data Mention { step: Text, name: Text }
@@ -27,6 +29,8 @@ pub Problem is Shown {
       :not_an_assumption(Mention { step, name }) =>
         "step \"{step}\" assumes \"{name}\", which isn't an assumption"
       :circular(ids) => "these steps rely on each other in a circle: {ids.join(", ")}"
+      :open_assumption(id) => "the goal still depends on the assumption \"{id}\""
+      :too_large(limit) => "the argument has more steps and blocks than max_size, which is {limit}"
     }
   }
 }

@@ -1,0 +1,47 @@
+import ./src/sketching { derivation_of }
+
+fn explained(sketch: Str, options: Options = Options {}) -> Argument {
+  explain(derivation_of(sketch), "G", options)
+}
+
+fn numbered(sketch: Str) -> Text {
+  explained(sketch).lines
+    .map(each => {
+      if each.number is some(number) { "{each.step}={number}" } else { copy each.step }
+    })
+    .join(" ")
+}
+
+test "a chain that takes in facts as it goes needs no numbers" {
+  expect numbered("D!; E!; F!; L < D E; G < L F") == "D E L F G"
+  expect numbered("G!") == "G"
+}
+
+test "a line is numbered if it's cited from further down" {
+  expect numbered("E!; F!; K < E; L < F; G < K L") == "E K=1 F L G"
+  expect numbered("F!; K < F; L < K F; G < K L") == "F=1 K=2 L G"
+}
+
+test "a block is cited whole, by its first and last lines" {
+  sketch = "A?; B?; X < B; Y < X; G < A,B:Y"
+  lines = explained(sketch).lines
+  expect numbered(sketch) == "A=1 B X Y=2 G"
+  expect lines.map(each => each.depth) == [1, 1, 1, 1, 0]
+  expect lines[0].role is :assumed and lines[1].role is :also_assumed
+  expect lines[4].cites == [:block(Span { first: 0, last: 3 })]
+}
+
+test "a block that derives nothing ends by recalling its conclusion" {
+  outer = explained("F!; A?; G < A:F").lines
+  expect outer[2].role is :recalled and outer[2].cites == [:line(0)] and outer[2].depth == 1
+  expect numbered("A?; G < A:A") == "A=1 A=2 G"
+}
+
+test "a premise that's named twice is cited once" {
+  expect explained("F!; G < F F").lines[1].cites == [:line(0)]
+}
+
+test "a refusal names the assumption or the limit" {
+  expect explained("F!; A?; G < F A") fails :open_assumption("A")
+  expect explained("F!; G < F", Options { max_size: 1 }) fails :too_large(1)
+}
