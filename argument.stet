@@ -6,6 +6,7 @@ import ./src/arranging { arrange }
 import ./src/derivation as derivations
 import ./src/line
 import ./src/numbering { number_lines }
+import ./src/outline { write_outline }
 import ./src/problem
 import ./src/writing { write_lines }
 
@@ -29,3 +30,6 @@ pub fn explain(derivation: Derivation, goal: Str, options: Options = Options {})
   number_lines(edit lines)
   Argument { lines }
 }
+
+// Returns a row for each line, with its reason in brackets. There's no newline at the end.
+pub fn Argument.outline(self) -> Text { write_outline(@lines) }

@@ -45,3 +45,43 @@ test "a refusal names the assumption or the limit" {
   expect explained("F!; A?; G < F A") fails :open_assumption("A")
   expect explained("F!; G < F", Options { max_size: 1 }) fails :too_large(1)
 }
+
+test "an outline has no margin if nothing is numbered" {
+  expect explained("E!; F!; L < E F; G < L").outline() == """
+    E  [given]
+    F  [given]
+    L  [from the 2 lines above, by rule]
+    G  [from the line above, by rule]
+    """
+}
+
+test "an outline draws nested blocks, and keeps neighboring ones apart" {
+  expect explained("F!; A?; B?; C?; X < A B F; Y < X; Z < B:Y C:A; G < A:Z").outline() == """
+    1. F  [given]
+    2. | A  [assumed]
+    3. | | B  [assumed]
+       | | X  [from 1, 2 and 3, by rule]
+    4. | | Y  [from the line above, by rule]
+       |
+    5. | | C  [assumed]
+    6. | | A  [recalled from 2]
+    7. | Z  [from 3-4 and 5-6, by rule]
+       G  [from 2-7, by rule]
+    """
+}
+
+fn oddly_worded() -> Argument {
+  var derivation = Derivation()
+  derivation.rule("silent", "")
+  derivation.rule("broken", "by a\nrule")
+  derivation.step("axiom", "x =\n  x", "silent")
+  derivation.step("goal", "∃y. y = x", "broken", ["axiom"])
+  explain(derivation, "goal")
+}
+
+test "an outline copes with line breaks, an empty wording and a step with no premises" {
+  expect oddly_worded().outline() == """
+    x = x  [needs no premises]
+    ∃y. y = x  [from the line above, by a rule]
+    """
+}
