@@ -1,7 +1,8 @@
 // Runs the passes that take a derivation to its final layout.
 
 import ./derivation { Derivation }
-import ./layout { lay_out }
+import ./layout { Refusal, lay_out }
+import ./merging { merge_repeats }
 import ./node { Node }
 import ./problem { Problem }
 import ./resolving { resolve }
@@ -13,11 +14,19 @@ pub data Options {
 }
 
 pub fn arrange(derivation: Derivation, goal: Str, options: Options) -> List<Node> fails Problem {
-  nodes = resolve(derivation, goal)
-  lay_out(nodes, options.max_size) catch refusal {
+  simplest_layout(resolve(derivation, goal), options) catch Refusal(refusal) {
     match refusal {
       :open_assumption(step) => fail :open_assumption(derivation.steps.key_at(step))
       :too_large(limit) => fail :too_large(limit)
     }
+  }
+}
+
+// A merge can free a node to leave its block, and so bring out another repeat. Each round has fewer
+// nodes than the last, because once every block has its own assumptions, nothing is laid out twice.
+fn simplest_layout(take nodes: List<Node>, options: Options) -> List<Node> fails Refusal {
+  loop {
+    nodes = lay_out(nodes, options.max_size)
+    nodes = merge_repeats(nodes) else return nodes
   }
 }

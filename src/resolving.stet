@@ -59,19 +59,21 @@ fn look_up(derivation: Derivation, step: Str, name: Str) -> Size fails Problem {
 type Resolver {
   derivation: read Derivation,
   nodes: List<Node> = [],
+  statements: Map<Text, ()> = Map(),
   step_nodes: Map<Text, Size> = Map(),
   block_nodes: Map<(List<Size>, Size), Size> = Map(),  // By assumptions and conclusion.
 }
 
 fn Resolver.add_step(edit self, step: Size) {
   derivation = @derivation
+  statement = @statements.position_or_insert(derivation.steps.value_at(step).statement, ())
   node = match derivation.steps.value_at(step).basis {
-    :fact => Node { kind: :fact, step }
-    :assumption => Node { kind: :assumption, step }
+    :fact => Node { kind: :fact, step, statement }
+    :assumption => Node { kind: :assumption, step, statement }
     :inference(inference) => {
       var premises = inference.premises.map(id => @step_nodes[id])
       for block in inference.blocks { premises.push(@add_block(block)) }
-      Node { kind: :inference, step, premises }
+      Node { kind: :inference, step, statement, premises }
     }
   }
 
@@ -87,8 +89,7 @@ fn Resolver.add_block(edit self, block: Block) -> Size {
 
   at = @block_nodes.get_or_insert((assumptions.sorted(), conclusion), @nodes.size)
   if at == @nodes.size {
-    step = @nodes[conclusion].step
-    @nodes.push(Node { kind: :block(assumptions), step, premises: [conclusion] })
+    @nodes.push(Node { ..@nodes[conclusion], kind: :block(assumptions), premises: [conclusion] })
   }
 
   at

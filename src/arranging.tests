@@ -1,0 +1,44 @@
+import ./sketching { derivation_of, sketch_of }
+
+fn arranged(sketch: Str, options: Options = Options {}) -> Text {
+  derivation = derivation_of(sketch)
+  sketch_of(derivation, arrange(derivation, "G", options))
+}
+
+test "a lemma that the solver derived for each use is derived once" {
+  expect arranged("F!; F'!; L < F; L' < F'; X < L; Y < L'; G < X Y") == "F L(F) X(L) Y(L) G(X Y)"
+}
+
+test "a second derivation is dropped, with the facts that only it used" {
+  expect arranged("E!; F!; L < E; L' < F; X < L; G < X L'") == "E L(E) X(L) G(X L)"
+}
+
+test "a detour that comes back to the goal is cut off" {
+  expect arranged("F!; G' < F; X < G'; G < X") == "F G'(F)"
+}
+
+test "what's given isn't derived as well" {
+  expect arranged("E!; F!; F' < E; X < F'; G < X F") == "F X(F) G(X F)"
+}
+
+test "what one case concluded isn't used in another" {
+  expect arranged("A?; B?; X < A; X' < B; G < A:X B:X'") == "[ A X(A) :X] [ B X'(B) :X'] G(:X :X')"
+}
+
+test "a conclusion is derived again once the block that had it has closed" {
+  expect arranged("A?; G' < A; G < A:G'") == "[ A G'(A) :G'] G(:G')"
+}
+
+test "two blocks that suppose and show the same things are one" {
+  expect arranged("A?; A'?; X < A; X' < A'; K < A:X; L < A':X'; G < K L")
+    == "[ A X(A) :X] K(:X) L(:X) G(K L)"
+}
+
+test "an assumption is kept, even if it's already known" {
+  expect arranged("F!; F'?; X < F'; G < F F':X") == "F [ F' X(F') :X] G(F :X)"
+}
+
+test "a step that a merge frees from its assumption leaves the block, and is shared in turn" {
+  expect arranged("F!; A?; K < F; K' < A; L' < K'; L < K; X < A L'; Y < A:X; G < K Y L")
+    == "F K(F) L'(K) [ A X(A L') :X] Y(:X) G(K Y L')"
+}
