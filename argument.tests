@@ -85,3 +85,12 @@ test "an outline copes with line breaks, an empty wording and a step with no pre
     ∃y. y = x  [from the line above, by a rule]
     """
 }
+
+test "a line says which steps were folded into it" {
+  argument = explained("F!; X ~ F; Y ~ X; G < Y")
+  expect argument.lines[1].folded == ["X", "Y"]
+  expect argument.outline() == """
+    F  [given]
+    G  [from the line above, by rule, after 2 routine steps]
+    """
+}

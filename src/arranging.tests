@@ -42,3 +42,27 @@ test "a step that a merge frees from its assumption leaves the block, and is sha
   expect arranged("F!; A?; K < F; K' < A; L' < K'; L < K; X < A L'; Y < A:X; G < K Y L")
     == "F K(F) L'(K) [ A X(A L') :X] Y(:X) G(K Y L')"
 }
+
+test "a routine chain is folded, and its facts are cited in its place" {
+  sketch = "D!; E!; F!; X ~ D; Y ~ X E; G < Y F"
+  expect arranged(sketch) == "D E F G(D E F)"
+  expect arranged(sketch, Options { should_fold: false }) == "D X(D) E Y(X E) F G(Y F)"
+}
+
+test "a routine step that two lines need is shown, but not one that two folded steps need" {
+  expect arranged("F!; L ~ F; X < L; Y < L; G < X Y") == "F L(F) X(L) Y(L) G(X Y)"
+  expect arranged("F!; L ~ F; X ~ L; Y ~ L; G < X Y") == "F G(F)"
+}
+
+test "the goal, a block's conclusion and a step with no premises are never folded" {
+  expect arranged("A?; Z ~; X ~ A Z; Y ~ X; G ~ A:Y") == "Z() [ A Y(A Z) :Y] G(:Y)"
+}
+
+test "a block that a folded step cited is cited by its host" {
+  expect arranged("A?; X < A; L ~ A:X; G < L") == "[ A X(A) :X] G(:X)"
+}
+
+test "a folded step's fact moves down to its host, but stays outside blocks" {
+  expect arranged("E!; F!; X ~ E; L < F; G < X L") == "F L(F) E G(E L)"
+  expect arranged("F!; A?; L ~ F; X < A L; G < A:X") == "F [ A X(F A) :X] G(:X)"
+}

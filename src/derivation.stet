@@ -13,15 +13,25 @@ pub data Block { assuming: List<Text>, shows: Text }
 internal data Step { statement: Text, basis: Basis }
 internal type Basis = fact | assumption | inference(Inference)
 internal data Inference { rule: Text, premises: List<Text>, blocks: List<Block> }
-internal data Rule { wording: Text }
+internal data Rule { wording: Text, is_routine: Bool }
 
 pub fn Derivation.new() -> Derivation { Derivation { steps: Map(), rules: Map() } }
 
 // Gives a rule its wording: a phrase that can follow a conclusion, such as "by modus ponens". If
 // it's empty, the rule goes unmentioned.
 pub fn Derivation.rule(edit self, name: Str, wording: Str) fails Problem {
+  @add_rule(name, Rule { wording, is_routine: false })
+}
+
+// Adds a rule whose steps a reader can do without. They're folded into the conclusion that they
+// lead to, and the wording is for any that still have to be shown.
+pub fn Derivation.routine_rule(edit self, name: Str, wording: Str) fails Problem {
+  @add_rule(name, Rule { wording, is_routine: true })
+}
+
+fn Derivation.add_rule(edit self, name: Str, take rule: Rule) fails Problem {
   if @rules.has(name) { fail :duplicate_rule(name) }
-  @rules[name] = Rule { wording }
+  @rules[name] = rule
 }
 
 // Adds a starting fact, which needs no reason.

@@ -5,7 +5,7 @@
 // if separate blocks each make an assumption that it depends on.
 
 import ./assumptions { Assumptions, open_assumptions }
-import ./node { Kind, Node }
+import ./node { Kind, Node, reordered }
 
 pub type Refusal = open_assumption(Size) | too_large(Size)
 
@@ -29,10 +29,7 @@ pub fn lay_out(nodes: [Node], max_size: Size? = none) -> List<Node> fails Refusa
     if max_size is some(limit) and placer.placed.size > limit { fail :too_large(limit) }
   }
 
-  order = reading_order(placer.scopes)
-  var positions = List<Size>.filled(order.size, 0)
-  for position, at in order { positions[at] = position }
-  order.map(at => placer.placed[at].moved(positions))
+  reordered(placer.placed, reading_order(placer.scopes))
 }
 
 const outermost = 0
@@ -84,9 +81,9 @@ fn Placer.visit(edit self, visit: Visit) {
 // Facts are stated late, to be beside the conclusion that uses them. But blocks come later still,
 // so that the reader knows what the cases are before going through them.
 table reading_rank(kind: Kind) -> Int {
-  :assumption or :inference => 0
-  :fact                     => 1
-  :block(_)                 => 2
+  :assumption or :inference or :routine => 0
+  :fact                                 => 1
+  :block(_)                             => 2
 }
 
 fn Placer.open_scope(edit self, parent: Size, assumed: [Size]) -> Size {

@@ -7,6 +7,7 @@ pub data Line {
   depth: Size,  // How many blocks it's inside. An assumption is inside the block that it opens.
   cites: List<Citation> = [],
   number: Int? = none,
+  folded: List<Text> = [],  // The ids of the routine steps that it stands for, earliest first.
 }
 
 pub type Role =

@@ -33,6 +33,11 @@ fn reason(lines: [Line], at: Size) -> Text {
       var parts = List<Text>()
       if not lines[at].cites.is_empty() { parts.push("from {sources(lines, at)}") }
       if not wording.is_blank() { parts.push(on_one_line(wording)) }
+      folded = lines[at].folded.size
+      if folded > 0 {
+        parts.push("after {folded.with_noun("routine step", "routine steps")}")
+      }
+
       if parts.is_empty() { "needs no premises" } else { parts.join(", ") }
     }
   }

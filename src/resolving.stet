@@ -3,7 +3,7 @@
 
 import graph { Graph }
 import ./derivation { Block, Derivation }
-import ./node { Node }
+import ./node { Kind, Node }
 import ./problem { Mention, Problem }
 
 pub fn resolve(derivation: Derivation, goal: Str) -> List<Node> fails Problem {
@@ -73,7 +73,8 @@ fn Resolver.add_step(edit self, step: Size) {
     :inference(inference) => {
       var premises = inference.premises.map(id => @step_nodes[id])
       for block in inference.blocks { premises.push(@add_block(block)) }
-      Node { kind: :inference, step, statement, premises }
+      kind: Kind = if derivation.rules[inference.rule].is_routine { :routine } else { :inference }
+      Node { kind, step, statement, premises }
     }
   }
 

@@ -5,10 +5,11 @@ import ./node { Node }
 
 // Reads steps such as "F!; A?; B < A F; G < A:B", which are a fact, an assumption, a step from
 // those two, and a step from the block that assumes A and shows B. A step's statement is its id
-// without any trailing quotes, so B' states what B does.
+// without any trailing quotes, so B' states what B does. A routine step has ~ in place of <.
 pub fn derivation_of(sketch: Str) -> Derivation {
   var derivation = Derivation()
   derivation.rule("<", "by rule")
+  derivation.routine_rule("~", "by routine")
   for step in sketch.split(';') {
     words = step.words().list()
     id = words[0].trim_suffix("!").trim_suffix("?")
@@ -42,7 +43,7 @@ pub fn sketch_of(derivation: Derivation, layout: [Node]) -> Text {
   for at, node in layout {
     match node.kind {
       :fact | :assumption => {}
-      :inference => words[at].add("({node.premises.map(each => names[each]).join(" ")})")
+      :inference | :routine => words[at].add("({node.premises.map(each => names[each]).join(" ")})")
       :block(assumed) => {
         words[assumed[0]].insert(0, "[ ")
         words[at].add("]")

@@ -21,7 +21,8 @@ pub fn write_lines(derivation: Derivation, layout: [Node]) -> List<Line> {
     if opens_block[at] { depth += 1 }
 
     if node.kind is :block(assumed) {
-      has_own_conclusion = node.premises[0] == at - 1 and layout[at - 1].kind is :inference
+      has_own_conclusion =
+        node.premises[0] == at - 1 and layout[at - 1].kind is :inference | :routine
       if not has_own_conclusion {
         lines.push(Line { step, statement, role: :recalled, depth, cites })
       }
@@ -31,7 +32,8 @@ pub fn write_lines(derivation: Derivation, layout: [Node]) -> List<Line> {
     } else {
       role = role_of(derivation, node.step, opens_block[at])
       citations.push(:line(lines.size))
-      lines.push(Line { step, statement, role, depth, cites })
+      folded = node.folded.map(each => copy derivation.steps.key_at(each))
+      lines.push(Line { step, statement, role, depth, cites, folded })
     }
   }
 
