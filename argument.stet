@@ -8,6 +8,7 @@ import ./src/line
 import ./src/numbering { number_lines }
 import ./src/outline { write_outline }
 import ./src/problem
+import ./src/prose { write_prose }
 import ./src/writing { write_lines }
 
 pub type Derivation = derivations.Derivation
@@ -33,3 +34,7 @@ pub fn explain(derivation: Derivation, goal: Str, options: Options = Options {})
 
 // Returns a row for each line, with its reason in brackets. There's no newline at the end.
 pub fn Argument.outline(self) -> Text { write_outline(@lines) }
+
+// Returns paragraphs of English, wrapped at spaces to `width` columns if that's given. There's no
+// newline at the end.
+pub fn Argument.prose(self, width: Size? = none) -> Text { write_prose(@lines, width) }

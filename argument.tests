@@ -94,3 +94,44 @@ test "a line says which steps were folded into it" {
     G  [from the line above, by rule, after 2 routine steps]
     """
 }
+
+test "prose takes facts into the sentence that uses them" {
+  expect explained("D!; E!; F!; K < D E; L < K F; G < L").prose()
+    == "Since D and E, K, by rule. So, since F, L, by rule. So G, by rule."
+  expect explained("G!").prose() == "We are given that G."
+}
+
+test "prose starts a paragraph when it puts a conclusion aside" {
+  expect explained("D!; E!; F!; K < D; L < D E; G < K L F").prose() == """
+    Since D (1), K (2), by rule.
+
+    From (1), and since E, L, by rule. From this and (2), and since F, G, by rule.
+    """
+}
+
+test "prose indents blocks" {
+  sketch = "F!; A?; B?; C?; X < B; Y < X A F; Z < C:C C:Y; G < A,B:Z"
+  expect explained(sketch).prose(60) == """
+        Suppose that C (1). Then of course C (2).
+
+    We are given that F (3).
+
+        Suppose that A (4). Suppose also that B. Then X, by
+        rule. From this, (3) and (4), Y (5), by rule.
+
+            Suppose that C (6). Recall from (5) that Y (7).
+
+        From (1-2) and (6-7), Z (8), by rule.
+
+    From (4-8), G, by rule.
+    """
+}
+
+test "prose loses no word, however narrow it is" {
+  argument = explained("F!; A?; X < A F; G < A:X")
+  expect argument.prose(each(0..12)).words().list() == argument.prose().words().list()
+}
+
+test "prose copes with line breaks, an empty wording and a step with no premises" {
+  expect oddly_worded().prose() == "Note that x = x. So ∃y. y = x, by a rule."
+}
