@@ -1,0 +1,245 @@
+// Tries each rule in NOTES.md on random derivations, using only what a caller can see.
+
+import argument { Argument, Citation, Line, Options, Span, explain }
+import ./samples { Premise, Sample, sample_of }
+
+const vocabularies: List<Size?> = [none, 8, 24]
+
+fn explained(sample: Sample, should_fold: Bool = true) -> Argument {
+  explain(sample.derivation(), "{sample.goal()}", Options { should_fold })
+}
+
+fn arguments_of(seed: u32) -> List<Argument> {
+  vocabularies.flat_map(vocabulary => {
+    [true, false].map(should_fold => explained(sample_of(seed, vocabulary), should_fold))
+  })
+}
+
+type OpenBlock { first: Size, citable: List<Citation> = [] }
+
+// Reads from the top as a person would, and returns what each line is allowed to cite.
+fn citable(lines: [Line]) -> List<List<Citation>> {
+  var open: List<OpenBlock> = [OpenBlock { first: 0 }], allowed = List<List<Citation>>()
+  for at, line in lines {
+    outer_depth = if line.role is :assumed { line.depth - 1 } else { line.depth }
+    if outer_depth < open.size - 1 {
+      closed = open.remove(open.size - 1)
+      open[open.size - 1].citable.push(:block(Span { first: closed.first, last: at - 1 }))
+    }
+
+    if line.role is :assumed { open.push(OpenBlock { first: at }) }
+    expect line.depth == open.size - 1
+    allowed.push(open.flat_map(block => block.citable))
+    open[line.depth].citable.push(:line(at))
+  }
+
+  allowed
+}
+
+// Returns, for each line, the facts and open assumptions that its citations lead back to.
+fn grounds(lines: [Line]) -> List<Set<Int>> {
+  var all = List<Set<Int>>()
+  for at, line in lines {
+    var found = Set<Int>()
+    if line.role is :given | :assumed | :also_assumed { found.add(at) }
+    for citation in line.cites {
+      match citation {
+        :line(cited) => found.add_all(all[cited])
+        :block(span) => found.add_all(all[span.last].filter(ground => ground < span.first))
+      }
+    }
+
+    all.push(found)
+  }
+
+  all
+}
+
+// Returns each line's step, with the ids of the facts that it leads back to.
+fn facts_by_line(lines: [Line]) -> List<(Text, Set<Text>)> {
+  all = grounds(lines)
+  List.filled_by(lines.size, at => {
+    facts = all[at].filter(ground => lines[ground].role is :given)
+    (copy lines[at].step, Set.of(facts.map(fact => copy lines[fact].step)))
+  })
+}
+
+test "a citation is of a line that's in force, or of a whole closed block" (seed: u32) {
+  for made in arguments_of(seed) {
+    for at, allowed in citable(made.lines) {
+      expect made.lines[at].cites.all(citation => allowed.has(citation))
+    }
+  }
+}
+
+test "nothing is derived or given where it's already known" (seed: u32) {
+  for made in arguments_of(seed) {
+    for at, allowed in citable(made.lines) {
+      line = made.lines[at]
+      is_known =
+        allowed.any(each => each is :line(known) and made.lines[known].statement == line.statement)
+      expect not (is_known and line.role is :given | :derived(_))
+    }
+  }
+}
+
+test "folding leaves each line resting on the same facts, and accounts for each step" (seed: u32) {
+  for vocabulary in vocabularies {
+    sample = sample_of(seed, vocabulary)
+    folded = explained(sample).lines
+    whole = explained(sample, false).lines
+    before = facts_by_line(whole)
+    expect facts_by_line(folded).all(entry => before.has(entry))
+    expect (folded.map(line => copy line.step) + folded.flat_map(line => line.folded)).sorted()
+      == whole.map(line => copy line.step).sorted()
+  }
+}
+
+test "the goal leads back to just the facts that it did in the derivation" (seed: u32) {
+  sample = sample_of(seed, none)
+  var used = sample.support(sample.goal())
+  used.add(sample.goal())
+  facts = Set.of(used.filter(at => sample.steps[at].kind is :fact).map(at => "{at}"))
+  expect facts_by_line(explained(sample).lines).last() == ("{sample.goal()}", facts)
+}
+
+test "the goal is last and outside every block, and every other line is used" (seed: u32) {
+  sample = sample_of(seed, each(vocabularies))
+  lines = explained(sample, each(true, false)).lines
+  last = lines.size - 1
+  expect lines[last].statement == sample.steps[sample.goal()].statement and lines[last].depth == 0
+
+  used = lines.flat_map(line => line.cites).map(citation => match citation {
+    :line(at) => at
+    :block(span) => span.last
+  })
+
+  for at in 0..last {
+    expect used.has(at) or lines[at].role is :assumed | :also_assumed
+  }
+}
+
+test "a line is only inside a block if it depends on that block's assumptions" (seed: u32) {
+  for made in arguments_of(seed) {
+    for at, found in grounds(made.lines) {
+      line = made.lines[at]
+      if line.depth == 0 or line.role is :recalled { continue }
+      expect line.role is not :given and found.any(ground => made.lines[ground].depth == line.depth)
+    }
+  }
+}
+
+// Returns what a citation supposes, and what it shows.
+fn meaning(lines: [Line], citation: Citation) -> (List<Text>, Text) {
+  match citation {
+    :line(at) => ([], lines[at].statement)
+    :block(span) => {
+      assumed = lines[span.first..span.last].filter(line => {
+        line.role is :assumed | :also_assumed and line.depth == lines[span.first].depth
+      })
+
+      (assumed.map(line => copy line.statement).sorted(), lines[span.last].statement)
+    }
+  }
+}
+
+test "unfolded, each line cites just what its step relied on" (seed: u32) {
+  sample = sample_of(seed, each(vocabularies))
+  lines = explained(sample, false).lines
+  for line in lines {
+    step = sample.steps[line.step.to_int() else panic("a sample's ids are numbers")]
+    cited = Set.of(line.cites.map(citation => meaning(lines, citation)))
+    relied_on = step.premises.map(premise => {
+      assumed = Set.of(premise.assuming).map(at => copy sample.steps[at].statement)
+      (assumed.sorted(), copy sample.steps[premise.step].statement)
+    })
+
+    expect line.statement == step.statement
+    if line.role is :recalled {
+      expect cited.keys() == [([], line.statement)]
+    } else {
+      expect cited == Set.of(relied_on) and (line.role is :given) == (step.kind is :fact)
+    }
+  }
+}
+
+test "the order that steps are added in makes no difference" (seed: u32, shuffle_seed: u32) {
+  sample = sample_of(seed, each(vocabularies))
+  expect explain(sample.derivation(shuffle_seed), "{sample.goal()}").lines
+    == explained(sample).lines
+}
+
+test "a stray premise is refused exactly when it spoils the reasoning" (
+  seed: u32,
+  user: u8,
+  stray: u8,
+) {
+  var sample = sample_of(seed, each(vocabularies))
+  size = sample.steps.size
+  edit step = sample.steps[size - 1 - user % size]
+  if step.kind is :plain | :routine { step.premises.push(Premise { step: stray % (size + 1) }) }
+
+  is_accepted = (explained(sample).lines.size > 0) catch _ { false }
+  expect is_accepted == sample.is_sound()
+}
+
+// Works out what each row of an outline cites from its text alone.
+fn read_outline(outline: Str) -> List<Set<Citation>> {
+  var rows_by_number = Map<Text, Size>(), all = List<Set<Citation>>()
+  for at, row in outline.lines().filter(row => row.has('[')) {
+    var cited = Set<Citation>()
+    words = (row.cut('[').1 else "").words().map(word => word.trim_chars(ascii_set(",]")))
+    for index, word in words {
+      match words.get(index + 1) else "" {
+        "routine" => {}
+        "line" => cited.add(:line(at - 1))
+        "lines" => for above in 1..=(word.to_int() else 0) { cited.add(:line(at - above)) }
+        else => if word[0].is_digit() { cited.add(citation_of(word, rows_by_number)) }
+      }
+    }
+
+    if row.cut('.') is (number, some(_)) { rows_by_number[number.trim()] = at }
+    all.push(cited)
+  }
+
+  all
+}
+
+fn citation_of(reference: Str, rows: Map<Text, Size>) -> Citation {
+  (first, some(last)) = reference.cut('-') else return :line(rows[reference])
+  :block(Span { first: rows[first], last: rows[last] })
+}
+
+test "every citation can be read back from the outline" (seed: u32) {
+  for made in arguments_of(seed) {
+    expect read_outline(made.outline()) == made.lines.map(line => Set.of(line.cites))
+  }
+}
+
+fn is_statement(word: Str) -> Bool { word[0] is 's' | 't' and word[1..].to_int() is not none }
+
+test "prose states each line once, and refers back to exactly the numbers that it gives" (
+  seed: u32,
+) {
+  for made in arguments_of(seed) {
+    prose = made.prose()
+    words = prose.words().map(word => word.trim_chars(ascii_set(",.")))
+    expect words.filter(is_statement) == made.lines.map(line => line.statement[..])
+
+    var given = List<Text>(), referred_to = Set<Text>()
+    for index, word in words {
+      inside = word.strip_prefix("(")?.strip_suffix(")") else continue
+      if is_statement(words[index - 1]) {
+        given.push(inside)
+        expect inside == "{given.size}"
+      } else {
+        for number in inside.split('-') {
+          expect given.has(number)
+          referred_to.add(number)
+        }
+      }
+    }
+
+    expect referred_to == Set.of(given)
+  }
+}
