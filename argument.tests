@@ -97,15 +97,17 @@ test "a line says which steps were folded into it" {
 
 test "prose takes facts into the sentence that uses them" {
   expect explained("D!; E!; F!; K < D E; L < K F; G < L").prose()
-    == "Since D and E, K, by rule. So, since F, L, by rule. So G, by rule."
+    == "Since D and E, it follows that K, by rule. "
+      + "And since F, it follows that L, by rule. So G, by rule."
   expect explained("G!").prose() == "We are given that G."
 }
 
 test "prose starts a paragraph when it puts a conclusion aside" {
-  expect explained("D!; E!; F!; K < D; L < D E; G < K L F").prose() == """
-    Since D (1), K (2), by rule.
+  expect explained("D!; E!; F!; K < D; L < D E; G < K L F").prose(60) == """
+    Since D (1), it follows that K (2), by rule.
 
-    From (1), and since E, L, by rule. From this and (2), and since F, G, by rule.
+    From (1), and since E, it follows that L, by rule. From this
+    and (2), and since F, it follows that G, by rule.
     """
 }
 
@@ -117,14 +119,20 @@ test "prose indents blocks" {
     We are given that F (3).
 
         Suppose that A (4). Suppose also that B. Then X, by
-        rule. From this, (3) and (4), Y (5), by rule.
+        rule. From this, (3) and (4), it follows that Y (5), by
+        rule.
 
             Suppose that C (6). Recall from (5) that Y (7).
 
-        From (1-2) and (6-7), Z (8), by rule.
+        From (1-2) and (6-7), it follows that Z (8), by rule.
 
-    From (4-8), G, by rule.
+    From (4-8), it follows that G, by rule.
     """
+}
+
+test "prose joins up facts that are stated in a row" {
+  expect explained("E!; F!; A?; X < A E F; G < A:X").prose().lines()[0]
+    == "We are given that E (1). We are also given that F (2)."
 }
 
 test "prose loses no word, however narrow it is" {

@@ -64,6 +64,7 @@ fn Sentence.starts_paragraph(self, lines: [Line]) -> Bool {
 fn Sentence.text(self, lines: [Line]) -> Text {
   statement = labeled(lines[@at])
   match lines[@at].role {
+    :given if @at > 0 and lines[@at - 1].role is :given => "We are also given that {statement}."
     :given => "We are given that {statement}."
     :assumed => "Suppose that {statement}."
     :also_assumed => "Suppose also that {statement}."
@@ -81,15 +82,15 @@ fn Sentence.opening(self, lines: [Line]) -> Text {
   if not references.is_empty() {
     if @follows_on { references.insert(0, "this") }
     since = if facts.is_empty() { "" } else { " and since {facts}," }
-    return "From {listed(references)},{since}"
+    return "From {listed(references)},{since} it follows that"
   }
 
   if not @follows_on {
-    return if facts.is_empty() { "Note that" } else { "Since {facts}," }
+    return if facts.is_empty() { "Note that" } else { "Since {facts}, it follows that" }
   }
 
-  connective = if lines[@facts_start - 1].role is :derived(_) { "So" } else { "Then" }
-  if facts.is_empty() { connective } else { "{connective}, since {facts}," }
+  if not facts.is_empty() { return "And since {facts}, it follows that" }
+  if lines[@facts_start - 1].role is :derived(_) { "So" } else { "Then" }
 }
 
 fn Sentence.references(self, lines: [Line]) -> List<Text> {

@@ -1,0 +1,114 @@
+// Explains derivations of a solver's size, in each shape that could overflow the stack or take
+// quadratic time.
+
+import argument { Block, Derivation, Options, explain }
+
+fn main() {
+  size = if Env.args() is [word] {
+    word.to_int() else panic("the size is a number")
+  } else {
+    100_000
+  }
+
+  check("a chain", chain(size, "plain"), 2 * size + 2)
+  check("a routine chain", chain(size, "routine"), size + 2)
+  check("routine diamonds", diamonds(size), 2)
+  check("one wide step", wide(size), size + 1)
+  check("learned clauses", learned_clauses(size), 3 * size + 2)
+  check("nested blocks", nested(size.isqrt()), 2 * size.isqrt() + 2)
+
+  // Without a limit, this one would have more than 2^60 lines.
+  _ = explain(doubling(60), "goal", Options { max_size: size }) catch :too_large(_) { return }
+  panic("the limit was ignored")
+}
+
+fn check(name: Str, derivation: Derivation, line_count: Int) {
+  start = Clock.monotonic()
+  made = explain(derivation, "goal")
+  bytes = made.outline().size + made.prose(80).size
+  Console.print("{name}: {made.lines.size} lines, {bytes} bytes, {Clock.monotonic() - start}")
+  if made.lines.size != line_count { panic("the argument has the wrong number of lines") }
+}
+
+fn started() -> Derivation {
+  var derivation = Derivation()
+  derivation.rule("plain", "by rule")
+  derivation.routine_rule("routine", "by routine")
+  derivation.fact("s0", "S0")
+  derivation
+}
+
+// Each step takes in a new fact.
+fn chain(size: Int, rule: Str) -> Derivation {
+  var derivation = started()
+  for i in 1..=size {
+    derivation.fact("f{i}", "F{i}")
+    derivation.step("s{i}", "S{i}", rule, ["s{i - 1}", "f{i}"])
+  }
+
+  derivation.step("goal", "G", "plain", ["s{size}"])
+  derivation
+}
+
+// Each step uses the two before it.
+fn diamonds(size: Int) -> Derivation {
+  var derivation = started()
+  for i in 1..=size {
+    derivation.step("s{i}", "S{i}", "routine", ["s{i - 1}", "s{max(i - 2, 0)}"])
+  }
+
+  derivation.step("goal", "G", "plain", ["s{size}"])
+  derivation
+}
+
+// Every fact is supplied twice.
+fn wide(size: Int) -> Derivation {
+  var derivation = started()
+  for i in 0..2 * size { derivation.fact("f{i}", "F{i / 2}") }
+  derivation.step("goal", "G", "plain", List.filled_by(2 * size, i => "f{i}"))
+  derivation
+}
+
+// Each lemma's block makes the same assumption, and uses the lemma before.
+fn learned_clauses(size: Int) -> Derivation {
+  var derivation = started()
+  derivation.assumption("a", "A")
+  for i in 1..=size {
+    derivation.step("c{i}", "C{i}", "plain", ["a", "s{i - 1}"])
+    derivation.step("s{i}", "S{i}", "plain", blocks: [Block { assuming: ["a"], shows: "c{i}" }])
+  }
+
+  derivation.step("goal", "G", "plain", ["s{size}"])
+  derivation
+}
+
+// Has a step n0 that uses every assumption.
+fn with_assumptions(count: Int) -> Derivation {
+  var derivation = started()
+  for i in 0..count { derivation.assumption("a{i}", "A{i}") }
+  derivation.step("n0", "N0", "plain", List.filled_by(count, i => "a{i}"))
+  derivation.step("goal", "G", "plain", ["n{count}"])
+  derivation
+}
+
+fn nested(depth: Int) -> Derivation {
+  var derivation = with_assumptions(depth)
+  for i in 0..depth {
+    block = Block { assuming: ["a{i}"], shows: "n{i}" }
+    derivation.step("n{i + 1}", "N{i + 1}", "plain", blocks: [block])
+  }
+
+  derivation
+}
+
+// At each level, two blocks make the same assumption, and both need the level inside.
+fn doubling(depth: Int) -> Derivation {
+  var derivation = with_assumptions(depth)
+  for i in 0..depth {
+    derivation.step("m{i}", "M{i}", "plain", ["n{i}"])
+    blocks = ["n{i}", "m{i}"].map(shows => Block { assuming: ["a{i}"], shows })
+    derivation.step("n{i + 1}", "N{i + 1}", "plain", blocks: blocks)
+  }
+
+  derivation
+}
