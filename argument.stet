@@ -9,6 +9,7 @@ import ./src/numbering { number_lines }
 import ./src/outline { write_outline }
 import ./src/problem
 import ./src/prose { write_prose }
+import ./src/scopes { check_citations, is_well_cited }
 import ./src/writing { write_lines }
 
 pub type Derivation = derivations.Derivation
@@ -23,12 +24,14 @@ pub type Span = line.Span
 
 // The last line states the goal.
 pub type Argument { pub readonly lines: List<Line> }
+  claim is_well_cited(@lines)
 
 // Builds the argument for the step whose id is `goal`.
 pub fn explain(derivation: Derivation, goal: Str, options: Options = Options {}) -> Argument
     fails Problem {
   var lines = write_lines(derivation, arrange(derivation, goal, options))
   number_lines(edit lines)
+  if not check_citations(lines) { panic("the layout only cites what's in force") }
   Argument { lines }
 }
 
