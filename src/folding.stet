@@ -1,21 +1,59 @@
 // Folds routine steps into the conclusion that they lead to, which takes over their premises.
 
-import ./node { Node, reordered }
+import ./node { Node, is_same_step, is_valid_order, reordered, reordering_keeps_fact, rests_on }
 
 // Conclusions keep their order and their blocks, so folding can't bring out a new repeat.
 pub fn fold_routine(layout: [Node]) -> List<Node> {
+  require not layout.is_empty()
+  require every at, node in layout {
+    every premise in node.premises { premise < at and node.kind is not :fact }
+  }
+
+  // Folding never hides a starting fact that the goal depends on.
+  claim every fact: Size {
+    if rests_on(layout, layout.size - 1, fact) { rests_on(result, result.size - 1, fact) }
+  }
+
   hosts = find_hosts(layout)
   nodes = absorb(layout, hosts)
-  reordered(nodes, shown_order(nodes, hosts))
+  order = shown_order(nodes, hosts)
+  shown = reordered(nodes, order)
+  prove every fact: Size {
+    if rests_on(layout, layout.size - 1, fact) { rests_on(shown, shown.size - 1, fact) }
+  } by {
+    absorbing_keeps_fact(layout, hosts, nodes, layout.size - 1, fact)
+    reordering_keeps_fact(nodes, order, shown, order.size - 1, fact)
+  }
+
+  shown
 }
 
 // Returns each node's host: the node that it's folded into, or itself if it's shown. A routine step
 // that two hosts need is shown, since otherwise each would derive it in passing.
 fn find_hosts(layout: [Node]) -> List<Size> {
+  proved require is_well_founded(layout)
+  claim are_hosts(layout, result)
+  claim every at, node in layout {
+    every premise in node.premises { is_kept(result, premise, at) }
+  }
+
   var hosts = List<Size>.filled_by(layout.size, at => at)
   var is_used = List.filled(layout.size, false)
   for at, node in reverse layout {
-    for premise in node.premises {
+    invariant are_hosts(layout, hosts) and every each, host in hosts { host == each or host >= at }
+    invariant every done in at..layout.size {
+      every premise in layout[done].premises { is_used[premise] and is_kept(hosts, premise, done) }
+    }
+
+    for index, premise in node.premises {
+      invariant are_hosts(layout, hosts)
+        and every each, host in hosts { host == each or host >= at }
+      invariant every done in at + 1..layout.size {
+        every each in layout[done].premises { is_used[each] and is_kept(hosts, each, done) }
+      }
+
+      invariant every each in node.premises[..index] { is_used[each] and is_kept(hosts, each, at) }
+
       is_shared = is_used[premise] and hosts[premise] != hosts[at]
       hosts[premise] = if can_fold(layout[premise], node) and not is_shared {
         hosts[at]
@@ -37,8 +75,15 @@ fn can_fold(premise: Node, user: Node) -> Bool {
 
 // Has each host cite what its folded steps cited. Those are left in place, with no premises.
 fn absorb(layout: [Node], hosts: [Size]) -> List<Node> {
+  proved require is_well_founded(layout) and are_hosts(layout, hosts)
+  claim has_absorbed(layout, hosts, result, layout.size)
+  claim is_well_founded(result) and cites_only_shown(result, hosts)
+
   var nodes = layout.map(node => Node { ..node, premises: [] })
   for at, node in layout {
+    invariant has_absorbed(layout, hosts, nodes, at)
+    invariant is_well_founded(nodes) and cites_only_shown(nodes, hosts)
+
     edit host = nodes[hosts[at]]
     host.premises.append(node.premises.filter(premise => hosts[premise] == premise))
     if hosts[at] != at { host.folded.push(node.step) }
@@ -50,8 +95,15 @@ fn absorb(layout: [Node], hosts: [Size]) -> List<Node> {
 // Lists the nodes that are shown. A fact that was stated for a folded step moves down to the line
 // that now cites it, but not past the start of a block.
 fn shown_order(nodes: [Node], hosts: [Size]) -> List<Size> {
+  proved require hosts.size == nodes.size and hosts.last() == nodes.size - 1
+  proved require is_well_founded(nodes) and cites_only_shown(nodes, hosts)
+  claim is_valid_order(nodes, result) and result.last() == nodes.size - 1
+
   var order = List<Size>(), waiting_facts = Set<Size>()
   for at, node in nodes {
+    invariant is_valid_order(nodes, order) and is_sorted_out(nodes, hosts, order, waiting_facts, at)
+    invariant at < nodes.size or order.last() == at - 1
+
     if hosts[at] != at { continue }
     if node.kind is :fact and at != nodes.size - 1 {
       waiting_facts.add(at)
@@ -59,7 +111,12 @@ fn shown_order(nodes: [Node], hosts: [Size]) -> List<Size> {
     }
 
     due = if node.kind is :assumption { waiting_facts.keys().sorted() } else { node.premises }
-    for fact in due {
+    for index, fact in due {
+      invariant is_valid_order(nodes, order)
+        and is_sorted_out(nodes, hosts, order, waiting_facts, at)
+      invariant every done in due[..index] { not waiting_facts.has(done) }
+      invariant every premise in node.premises { due.has(premise) or order.has(premise) }
+
       if waiting_facts.swap_remove(fact) { order.push(fact) }
     }
 
@@ -67,4 +124,74 @@ fn shown_order(nodes: [Node], hosts: [Size]) -> List<Size> {
   }
 
   order
+}
+
+// Premises come before their conclusions, and a fact has none.
+spec fn is_well_founded(nodes: [Node]) -> Bool {
+  every at, node in nodes {
+    every premise in node.premises { premise < at and node.kind is not :fact }
+  }
+}
+
+// Only routine steps are folded, and each into a later conclusion that's shown.
+spec fn are_hosts(layout: [Node], hosts: [Size]) -> Bool {
+  hosts.size == layout.size and every at, host in hosts {
+    host == at
+      or (at < host < hosts.size
+        and hosts[host] == host
+        and layout[at].kind is :routine
+        and layout[host].kind is not :fact)
+  }
+}
+
+// The premise is either shown, or folded into the same host as its user.
+spec fn is_kept(hosts: [Size], premise: Int, user: Int) -> Bool {
+  hosts[premise] == premise or hosts[premise] == hosts[user]
+}
+
+// The first `count` nodes have handed their shown premises to their hosts.
+spec fn has_absorbed(layout: [Node], hosts: [Size], nodes: [Node], count: Int) -> Bool {
+  nodes.size == layout.size
+    and every at, node in nodes { is_same_step(node, layout[at]) }
+    and every at in 0..count {
+      every premise in layout[at].premises {
+        hosts[premise] != premise or nodes[hosts[at]].premises.has(premise)
+      }
+    }
+}
+
+spec fn cites_only_shown(nodes: [Node], hosts: [Size]) -> Bool {
+  every node in nodes {
+    every premise in node.premises { hosts[premise] == premise }
+  }
+}
+
+// Each shown node before `end` is either in the order, or is a fact that's waiting to join it.
+spec fn is_sorted_out(
+  nodes: [Node],
+  hosts: [Size],
+  order: [Size],
+  waiting: Set<Size>,
+  end: Int,
+) -> Bool {
+  every at in order { at < end and not waiting.has(at) }
+    and every at in waiting { at < end and nodes[at].kind is :fact }
+    and every at in 0..end { hosts[at] != at or order.has(at) or waiting.has(at) }
+}
+
+proof fn absorbing_keeps_fact(layout: [Node], hosts: [Size], nodes: [Node], at: Int, fact: Int) {
+  require 0 <= at < layout.size, is_well_founded(layout), is_well_founded(nodes)
+  require are_hosts(layout, hosts), has_absorbed(layout, hosts, nodes, layout.size)
+  require every user, node in layout {
+    every premise in node.premises { is_kept(hosts, premise, user) }
+  }
+
+  claim if rests_on(layout, at, fact) { rests_on(nodes, hosts[at], fact) }
+  decreases at
+
+  prove every premise in layout[at].premises {
+    if rests_on(layout, premise, fact) { rests_on(nodes, hosts[premise], fact) }
+  } by {
+    absorbing_keeps_fact(layout, hosts, nodes, premise, fact)
+  }
 }

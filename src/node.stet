@@ -14,6 +14,15 @@ pub data Node {
 // A block holds its assumptions, of which there's at least one.
 pub type Kind = fact | assumption | inference | routine | block(List<Size>)
 
+// Says whether following premises from the node `at` can reach the fact whose step is `fact`.
+pub spec fn rests_on(nodes: [Node], at: Int, fact: Int) -> Bool {
+  decreases max(at, 0)
+
+  if not 0 <= at < nodes.size { return false }
+  if nodes[at].kind is :fact { return nodes[at].step == fact }
+  any premise in nodes[at].premises { premise < at and rests_on(nodes, premise, fact) }
+}
+
 // Returns this node as it would be in another list, where each node has moved to its `positions`.
 pub fn Node.moved(self, positions: [Size]) -> Node {
   kind: Kind = match @kind {
@@ -24,9 +33,61 @@ pub fn Node.moved(self, positions: [Size]) -> Node {
   Node { ..self, kind, premises: @premises.map(at => positions[at]) }
 }
 
+// No node is listed twice, and each comes after its premises.
+pub spec fn is_valid_order(nodes: [Node], order: [Size]) -> Bool {
+  every position, at in order {
+    at < nodes.size
+      and not order[..position].has(at)
+      and every premise in nodes[at].premises { order[..position].has(premise) }
+  }
+}
+
 // Returns the nodes at the positions in `order`, which has to include all that they refer to.
 pub fn reordered(nodes: [Node], order: [Size]) -> List<Node> {
+  claim result.size == order.size
+  claim if is_valid_order(nodes, order) { is_reordering(nodes, order, result) }
+
   var positions = List<Size>.filled(nodes.size, 0)
-  for position, at in order { positions[at] = position }
+  for position, at in order {
+    invariant every done in order[..position] {
+      positions[done] < position and order[positions[done]] == done
+    }
+
+    positions[at] = position
+  }
+
   order.map(at => nodes[at].moved(positions))
+}
+
+pub spec fn is_reordering(nodes: [Node], order: [Size], moved: [Node]) -> Bool {
+  moved.size == order.size and every position, at in order {
+    at < nodes.size
+      and is_same_step(moved[position], nodes[at])
+      and moved[position].premises.size == nodes[at].premises.size
+      and every index, premise in moved[position].premises {
+        premise < position and order[premise] == nodes[at].premises[index]
+      }
+  }
+}
+
+pub spec fn is_same_step(a: Node, b: Node) -> Bool {
+  a.step == b.step and (a.kind is :fact) == (b.kind is :fact)
+}
+
+pub proof fn reordering_keeps_fact(
+  nodes: [Node],
+  order: [Size],
+  moved: [Node],
+  position: Int,
+  fact: Int,
+) {
+  require is_reordering(nodes, order, moved), 0 <= position < order.size
+  claim if rests_on(nodes, order[position], fact) { rests_on(moved, position, fact) }
+  decreases position
+
+  prove every premise in moved[position].premises {
+    if rests_on(nodes, order[premise], fact) { rests_on(moved, premise, fact) }
+  } by {
+    reordering_keeps_fact(nodes, order, moved, premise, fact)
+  }
 }
