@@ -40,7 +40,6 @@ fn find_hosts(layout: [Node]) -> List<Size> {
   var hosts = List<Size>.filled_by(layout.size, at => at)
   var is_used = List.filled(layout.size, false)
   for at, node in reverse layout {
-    invariant are_hosts(layout, hosts) and every each, host in hosts { host == each or host >= at }
     invariant every done in at..layout.size {
       every premise in layout[done].premises { is_used[premise] and is_kept(hosts, premise, done) }
     }
@@ -48,9 +47,6 @@ fn find_hosts(layout: [Node]) -> List<Size> {
     for index, premise in node.premises {
       invariant are_hosts(layout, hosts)
         and every each, host in hosts { host == each or host >= at }
-      invariant every done in at + 1..layout.size {
-        every each in layout[done].premises { is_used[each] and is_kept(hosts, each, done) }
-      }
 
       invariant every each in node.premises[..index] { is_used[each] and is_kept(hosts, each, at) }
 
@@ -82,7 +78,6 @@ fn absorb(layout: [Node], hosts: [Size]) -> List<Node> {
   var nodes = layout.map(node => Node { ..node, premises: [] })
   for at, node in layout {
     invariant has_absorbed(layout, hosts, nodes, at)
-    invariant is_well_founded(nodes) and cites_only_shown(nodes, hosts)
 
     edit host = nodes[hosts[at]]
     host.premises.append(node.premises.filter(premise => hosts[premise] == premise))

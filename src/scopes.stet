@@ -55,9 +55,7 @@ pub fn check_citations(lines: [Line]) -> Bool {
   for at, line in lines {
     invariant starts.size == 1 + if at == 0 { 0 } else { lines[at - 1].depth }
     invariant every depth, start in starts { stays_open(lines, depth, start, at - 1) }
-    invariant block_of.size == at
     invariant every done, start in block_of { stays_open(lines, lines[done].depth, start, done) }
-    invariant every done in 0..at { is_nested(lines, done) and cites_soundly(lines, done) }
 
     outer_depth = if line.role is :assumed { line.depth - 1 } else { line.depth }
     if not 0 <= outer_depth < starts.size { return false }
