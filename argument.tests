@@ -43,6 +43,8 @@ test "a premise that's named twice is cited once" {
 
 test "a refusal names the assumption or the limit" {
   expect explained("F!; A?; G < F A") fails :open_assumption("A")
+  stray = each("A", "B")
+  expect explained("A?; B?; X < A B; G < {stray} A,B:X") fails :open_assumption(stray)
   expect explained("F!; G < F", Options { max_size: 1 }) fails :too_large(1)
 }
 

@@ -4,7 +4,7 @@
 // depends on. So a lemma that two cases share is stated once, before both. A node is only repeated
 // if separate blocks each make an assumption that it depends on.
 
-import ./assumptions { Assumptions, open_assumptions }
+import ./assumptions { Assumptions, left_open, open_assumptions }
 import ./node { Kind, Node, reordered }
 
 pub type Refusal = open_assumption(Size) | too_large(Size)
@@ -16,7 +16,7 @@ pub fn lay_out(nodes: [Node], max_size: Size? = none) -> List<Node> fails Refusa
 
   goal = nodes.size - 1
   open = open_assumptions(nodes)
-  if open[goal].nodes().first() is some(at) { fail :open_assumption(nodes[at].step) }
+  if left_open(nodes, open) is some(at) { fail :open_assumption(nodes[at].step) }
 
   // A stack of tasks stands in for recursion, since a solver's chains can be very long.
   var placer = Placer { nodes, open, tasks: [:visit(Visit { node: goal, scope: outermost })] }

@@ -14,6 +14,7 @@ fn main() {
   check("a routine chain", chain(size, "routine"), size + 2)
   check("routine diamonds", diamonds(size), 2)
   check("one wide step", wide(size), size + 1)
+  check("one wide block", wide_block(size), 2 * size + 2)
   check("learned clauses", learned_clauses(size), 3 * size + 2)
   check("nested blocks", nested(size.isqrt()), 2 * size.isqrt() + 2)
 
@@ -66,6 +67,19 @@ fn wide(size: Int) -> Derivation {
   var derivation = started()
   for i in 0..2 * size { derivation.fact("f{i}", "F{i / 2}") }
   derivation.step("goal", "G", "plain", List.filled_by(2 * size, i => "f{i}"))
+  derivation
+}
+
+// Each step takes in one more of the block's assumptions.
+fn wide_block(size: Int) -> Derivation {
+  var derivation = started(), block = Block { assuming: [], shows: "s{size}" }
+  for i in 1..=size {
+    derivation.assumption("a{i}", "A{i}")
+    derivation.step("s{i}", "S{i}", "plain", ["s{i - 1}", "a{i}"])
+    block.assuming.push("a{i}")
+  }
+
+  derivation.step("goal", "G", "plain", blocks: [block])
   derivation
 }
 
