@@ -10,6 +10,20 @@
 2. A conclusion that's needed twice in one scope is derived once.
 3. Folding never hides a starting fact that the result depends on.
 4. The argument ends with my goal, outside every assumption, and has no step that the goal doesn't use.
-5. A conclusion is indented under an assumption only if it depends on it.
+5. A conclusion is derived in a block only if it depends on one of that block's assumptions.
 6. A line has a number exactly when the text refers to it by one, and the numbers count up from 1.
 7. Reasoning that's circular, has a gap or leaves an assumption open is refused, and never shown as an argument.
+
+## Other rules
+- A repeated step id, a repeated rule name or a blank statement is refused as it's added, and changes nothing.
+- Steps that the goal doesn't use aren't checked for unknown names, circles or open assumptions.
+- A step's derived premises are shown first, then its facts, and then its blocks, each in the order given.
+- Of two derivations of one conclusion, the one that's read first is kept. A fact that the goal uses wins over any derivation of the same statement.
+- Facts are stated outside every block.
+- A block closes assumptions by id, and not by statement. It shows all of them, even unused or known ones. A block that assumes nothing is a plain premise.
+- A block whose conclusion is already known ends with a line that recalls it.
+- A block is cited by the numbers of its first and last lines.
+- A routine step is still shown if it's the goal, ends a block, has no premises, or is needed by two lines that are shown.
+- An outline says how many steps were folded into a line, and prose doesn't.
+- Line breaks in a statement or a wording are written as spaces. Nothing else is escaped.
+- `max_size` counts steps and blocks before repeats are merged and routine steps are folded. By default there's no limit.
