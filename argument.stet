@@ -4,12 +4,13 @@ pub module
 
 import ./src/arranging { arrange }
 import ./src/derivation as derivations
+import ./src/ending { ends_with_goal }
 import ./src/line
 import ./src/numbering { number_lines }
 import ./src/outline { write_outline }
 import ./src/problem
 import ./src/prose { write_prose }
-import ./src/scopes { check_citations, is_well_cited }
+import ./src/scopes { check_citations, depends_on, is_well_cited, outer_line_is_unconditional }
 import ./src/writing { write_lines }
 
 pub type Derivation = derivations.Derivation
@@ -26,12 +27,20 @@ pub type Span = line.Span
 pub type Argument { pub readonly lines: List<Line> }
   claim is_well_cited(@lines)
 
+  // The result holds outright: it's outside every block, and depends on nothing that was supposed.
+  claim @lines.last() is some(last) and last.depth == 0
+  claim every assumption in 0..@lines.size { not depends_on(@lines, @lines.size - 1, assumption) }
+
 // Builds the argument for the step whose id is `goal`.
 pub fn explain(derivation: Derivation, goal: Str, options: Options = Options {}) -> Argument
     fails Problem {
+  claim if succeeds { ends_with_goal(result.lines, derivation, goal) }
+
   var lines = write_lines(derivation, arrange(derivation, goal, options))
   number_lines(edit lines)
   if not check_citations(lines) { panic("the layout only cites what's in force") }
+  if not ends_with_goal(lines, derivation, goal) { panic("the layout ends with the goal") }
+  proof outer_line_is_unconditional(lines, lines.size - 1)
   Argument { lines }
 }
 

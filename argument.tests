@@ -48,6 +48,14 @@ test "a refusal names the assumption or the limit" {
   expect explained("F!; G < F", Options { max_size: 1 }) fails :too_large(1)
 }
 
+test "the check of the last line refuses another conclusion, or the goal inside a block" {
+  derivation = derivation_of("A?; G' < A; L < A:G'; G < L")
+  lines = explain(derivation, "G").lines
+  expect lines.map(each => copy each.statement) == ["A", "G", "L", "G"]
+  count = each(0..=4)
+  expect ends_with_goal(lines[..count], derivation, "G") == (count == 4)
+}
+
 test "an outline has no margin if nothing is numbered" {
   expect explained("E!; F!; L < E F; G < L").outline() == """
     E  [given]

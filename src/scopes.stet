@@ -6,7 +6,9 @@ import ./line { Citation, Line, Span }
 // Every citation points to an earlier line whose assumptions are still in force, or to a whole
 // closed block.
 pub spec fn is_well_cited(lines: [Line]) -> Bool {
-  every at in 0..lines.size { is_nested(lines, at) and cites_soundly(lines, at) }
+  every at in 0..lines.size {
+    is_nested(lines, at) and is_held(lines, at) and cites_soundly(lines, at)
+  }
 }
 
 // How many of the blocks around the line above are still open at this one.
@@ -17,6 +19,15 @@ spec fn still_open(line: Line) -> Int {
 // Only an assumption opens a block.
 spec fn is_nested(lines: [Line], at: Int) -> Bool {
   0 <= still_open(lines[at]) <= if at == 0 { 0 } else { lines[at - 1].depth }
+}
+
+// A further assumption comes straight after another of its block's. Anywhere else, no block would
+// hold it, or a reader who cited the block wouldn't see it among those at the top.
+spec fn is_held(lines: [Line], at: Int) -> Bool {
+  lines[at].role is not :also_assumed
+    or (at > 0
+      and lines[at - 1].role is :assumed | :also_assumed
+      and lines[at - 1].depth == lines[at].depth)
 }
 
 spec fn cites_soundly(lines: [Line], at: Int) -> Bool {
@@ -45,6 +56,28 @@ spec fn stays_open(lines: [Line], depth: Int, from: Int, to: Int) -> Bool {
   every at in from + 1..to + 1 { still_open(lines[at]) >= depth }
 }
 
+// Says whether following citations from the line `at` reaches an assumption, other than through a
+// block that begins by making it. This looks at no depths, so it doesn't share the rule's mistakes.
+pub spec fn depends_on(lines: [Line], at: Int, assumption: Int) -> Bool {
+  decreases max(at, 0)
+
+  if not 0 <= assumption <= at < lines.size { return false }
+  if at == assumption { return lines[at].role is :assumed | :also_assumed }
+  any citation in lines[at].cites {
+    match citation {
+      :line(cited) => cited < at and depends_on(lines, cited, assumption)
+      :block(span) => span.last < at
+        and depends_on(lines, span.last, assumption)
+        and not is_made_at(lines, span.first, assumption)
+    }
+  }
+}
+
+// The assumption is one of those that the block starting at `first` begins with.
+spec fn is_made_at(lines: [Line], first: Int, assumption: Int) -> Bool {
+  first <= assumption and every at in first + 1..assumption + 1 { lines[at].role is :also_assumed }
+}
+
 // This takes time in proportion to the number of lines and citations.
 pub fn check_citations(lines: [Line]) -> Bool {
   claim if result { is_well_cited(lines) }
@@ -59,6 +92,7 @@ pub fn check_citations(lines: [Line]) -> Bool {
 
     outer_depth = if line.role is :assumed { line.depth - 1 } else { line.depth }
     if not 0 <= outer_depth < starts.size { return false }
+    if line.role is :also_assumed and not follows_assumption(lines, at) { return false }
     starts.truncate(outer_depth + 1)
     if line.role is :assumed { starts.push(at) }
     block_of.push(starts[line.depth])
@@ -68,6 +102,11 @@ pub fn check_citations(lines: [Line]) -> Bool {
   }
 
   true
+}
+
+fn follows_assumption(lines: [Line], at: Size) -> Bool {
+  above = lines.get(at - 1) else return false
+  above.role is :assumed | :also_assumed and above.depth == lines[at].depth
 }
 
 fn is_allowed(
@@ -94,4 +133,51 @@ fn is_allowed(
       is_whole and is_closed and starts.get(depth - 1) is some(start) and start <= first
     }
   }
+}
+
+// The harm that the rule is there to prevent: a line that's stated outright, but only holds if
+// something that was merely supposed is true.
+pub proof fn outer_line_is_unconditional(lines: [Line], at: Int) {
+  require is_well_cited(lines), 0 <= at < lines.size, lines[at].depth == 0
+  claim every assumption in 0..lines.size { not depends_on(lines, at, assumption) }
+
+  prove every assumption in 0..lines.size { not depends_on(lines, at, assumption) } by {
+    dependency_is_in_force(lines, at, assumption)
+    assumption_is_in_block(lines, assumption)
+  }
+}
+
+proof fn dependency_is_in_force(lines: [Line], at: Int, assumption: Int) {
+  require is_well_cited(lines), 0 <= at < lines.size, 0 <= assumption < lines.size
+  claim if depends_on(lines, at, assumption) {
+    lines[assumption].role is :assumed | :also_assumed
+      and stays_open(lines, lines[assumption].depth, assumption, at)
+  }
+
+  decreases at
+
+  prove every above in 0..at {
+    if depends_on(lines, above, assumption) {
+      lines[assumption].role is :assumed | :also_assumed
+        and stays_open(lines, lines[assumption].depth, assumption, above)
+    }
+  } by {
+    dependency_is_in_force(lines, above, assumption)
+  }
+
+  assumption_is_in_block(lines, assumption)
+}
+
+// An assumption is inside a block, and at the top of it.
+proof fn assumption_is_in_block(lines: [Line], at: Int) {
+  require is_well_cited(lines), 0 <= at < lines.size
+  claim if lines[at].role is :assumed | :also_assumed {
+    lines[at].depth > 0 and every first in 0..at + 1 {
+      if stays_open(lines, lines[at].depth, first, at) { is_made_at(lines, first, at) }
+    }
+  }
+
+  decreases at
+
+  if at > 0 { assumption_is_in_block(lines, at - 1) }
 }

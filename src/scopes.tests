@@ -49,3 +49,19 @@ test "the check accepts just the blocks that are whole, closed and in force" {
 test "the check refuses indentation without an assumption, and the reverse" {
   expect not check_citations([line_at(1)]) and not check_citations([line_at(0, :assumed)])
 }
+
+test "the check refuses an assumption that no block holds" {
+  goal = Line { ..line_at(0), cites: [:line(0)] }
+  expect check_citations([line_at(0, :given), goal])
+  expect not check_citations([line_at(0, :also_assumed), goal])
+  expect not check_citations([line_at(0, :given), line_at(0, :also_assumed), goal])
+}
+
+test "the check accepts a further assumption only at the top of its own block" {
+  first = line_at(1, :assumed)
+  further = line_at(1, :also_assumed)
+  expect check_citations([first, further, further])
+  expect not check_citations([first, line_at(1), further])
+  expect not check_citations([first, line_at(2, :assumed), further])
+  expect not check_citations([first, line_at(0, :also_assumed)])
+}
