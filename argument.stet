@@ -10,6 +10,7 @@ import ./src/numbering { number_lines }
 import ./src/outline { write_outline }
 import ./src/problem
 import ./src/prose { write_prose }
+import ./src/repeats { check_derived_once, is_derived_once }
 import ./src/scopes { check_citations, depends_on, is_well_cited, outer_line_is_unconditional }
 import ./src/writing { write_lines }
 
@@ -26,6 +27,7 @@ pub type Span = line.Span
 // The last line states the goal.
 pub type Argument { pub readonly lines: List<Line> }
   claim is_well_cited(@lines)
+  claim is_derived_once(@lines)
 
   // The result holds outright: it's outside every block, and depends on nothing that was supposed.
   claim @lines.last() is some(last) and last.depth == 0
@@ -39,6 +41,7 @@ pub fn explain(derivation: Derivation, goal: Str, options: Options = Options {})
   var lines = write_lines(derivation, arrange(derivation, goal, options))
   number_lines(edit lines)
   if not check_citations(lines) { panic("the layout only cites what's in force") }
+  if not check_derived_once(lines) { panic("merging leaves no repeat") }
   if not ends_with_goal(lines, derivation, goal) { panic("the layout ends with the goal") }
   proof outer_line_is_unconditional(lines, lines.size - 1)
   Argument { lines }

@@ -36,11 +36,16 @@ spec fn cites_soundly(lines: [Line], at: Int) -> Bool {
 
 spec fn may_cite(lines: [Line], at: Int, citation: Citation) -> Bool {
   match citation {
-    :line(cited) => cited < at and stays_open(lines, lines[cited].depth, cited, at)
+    :line(cited) => cited < at and is_in_force(lines, cited, at)
     :block(span) => span.first <= span.last < at
       and is_whole_block(lines, span)
       and stays_open(lines, lines[span.first].depth - 1, span.last, at)
   }
+}
+
+// No block around the line `earlier` has closed by the line `at`.
+pub spec fn is_in_force(lines: [Line], earlier: Int, at: Int) -> Bool {
+  stays_open(lines, lines[earlier].depth, earlier, at)
 }
 
 spec fn is_whole_block(lines: [Line], span: Span) -> Bool {
@@ -150,16 +155,14 @@ pub proof fn outer_line_is_unconditional(lines: [Line], at: Int) {
 proof fn dependency_is_in_force(lines: [Line], at: Int, assumption: Int) {
   require is_well_cited(lines), 0 <= at < lines.size, 0 <= assumption < lines.size
   claim if depends_on(lines, at, assumption) {
-    lines[assumption].role is :assumed | :also_assumed
-      and stays_open(lines, lines[assumption].depth, assumption, at)
+    lines[assumption].role is :assumed | :also_assumed and is_in_force(lines, assumption, at)
   }
 
   decreases at
 
   prove every above in 0..at {
     if depends_on(lines, above, assumption) {
-      lines[assumption].role is :assumed | :also_assumed
-        and stays_open(lines, lines[assumption].depth, assumption, above)
+      lines[assumption].role is :assumed | :also_assumed and is_in_force(lines, assumption, above)
     }
   } by {
     dependency_is_in_force(lines, above, assumption)
