@@ -16,6 +16,7 @@ fn main() {
   check("one wide step", wide(size), size + 1)
   check("one wide block", wide_block(size), 2 * size + 2)
   check("learned clauses", learned_clauses(size), 3 * size + 2)
+  check("a cascade of merges", cascade(size / 4), 3 * (size / 4) + 2)
   check("nested blocks", nested(size.isqrt()), 2 * size.isqrt() + 2)
 
   // Without a limit, this one would have more than 2^60 lines.
@@ -93,6 +94,22 @@ fn learned_clauses(size: Int) -> Derivation {
   }
 
   derivation.step("goal", "G", "plain", ["s{size}"])
+  derivation
+}
+
+// Each block derives from its assumption what's already known. Merging that frees the next step
+// from the block, and only then is it known in the next block.
+fn cascade(count: Int) -> Derivation {
+  var derivation = started(), blocks = List<Block>()
+  for i in 0..count {
+    derivation.assumption("a{i}", "A{i}")
+    derivation.step("again{i}", "S{i}", "plain", ["a{i}"])
+    derivation.step("s{i + 1}", "S{i + 1}", "plain", ["again{i}"])
+    derivation.step("c{i}", "C{i}", "plain", ["s{i + 1}", "a{i}"])
+    blocks.push(Block { assuming: ["a{i}"], shows: "c{i}" })
+  }
+
+  derivation.step("goal", "G", "plain", ["s0"], blocks)
   derivation
 }
 
