@@ -4,6 +4,7 @@
 - **When are two steps the same conclusion?** SPEC.md doesn't say. Here it's when their statements are the same text, whatever their ids, since solvers often print a shared lemma once for each use. So one text must not mean two things.
 - **Which facts does a result depend on, if a conclusion has two different derivations?** Here it's those of the derivation that's shown. The other one is unused, and is dropped with any facts that only it needed.
 - **What does "cited again" mean?** Here it's cited from anywhere but straight below. A conclusion needs no number to use the line above it, or the facts that are stated just for it and the line above those.
+- **Should `max_size` refuse a sound derivation that fits, but is slow to merge?** Here it does, as `too_large`, once all the rounds of merging have laid out 16 times `max_size`. Otherwise the limit wouldn't bound the time. That takes more than 16 rounds, which only contrived input has needed.
 
 ## Rules that must always hold
 1. Every citation points to an earlier line whose assumptions are still in force, or to a whole closed block.
@@ -27,3 +28,4 @@
 - An outline says how many steps were folded into a line, and prose doesn't.
 - Line breaks in a statement or a wording are written as spaces. Nothing else is escaped.
 - `max_size` counts steps and blocks before repeats are merged and routine steps are folded. By default there's no limit.
+- If the goal uses more steps and blocks than `max_size`, that's reported ahead of an open assumption.

@@ -66,3 +66,34 @@ test "a folded step's fact moves down to its host, but stays outside blocks" {
   expect arranged("E!; F!; X ~ E; L < F; G < X L") == "F L(F) E G(E L)"
   expect arranged("F!; A?; L ~ F; X < A L; G < A:X") == "F [ A X(F A) :X] G(:X)"
 }
+
+// Has 5 steps and blocks for each of `count`, and 5 more. Each block repeats what a merge frees
+// from the one before it, or if they're read backward, from the one after it.
+fn cascade(count: Int, is_backward: Bool) -> Text {
+  steps =
+    List.filled_by(count, i => "A{i}?; X{i}' < A{i}; X{i + 1} < X{i}'; C{i} < X{i + 1} A{i} O")
+  var blocks = List.filled_by(count, i => "A{i}:C{i}")
+  if is_backward { blocks.reverse() }
+  "X0!; O?; {steps.join("; ")}; L < {blocks.join(" ")}; G < X0 O:L"
+}
+
+test "a cascade of merges needs no more room than its own size" {
+  sketch = cascade(100, false)
+  expect arranged(sketch, Options { max_size: 505 }) == arranged(sketch)
+  expect arranged(sketch, Options { max_size: 504 }) fails :too_large(504)
+}
+
+test "a cascade that takes a round for each block is refused, unless the limit has room for that" {
+  sketch = cascade(100, true)
+  unlimited = arranged(sketch)
+  expect not unlimited.contains("'")
+  expect arranged(sketch, Options { max_size: 505 }) fails :too_large(505)
+  expect arranged(sketch, Options { max_size: 5_000 }) == unlimited
+  expect arranged(cascade(15, true), Options { max_size: 80 }) succeeds
+}
+
+test "too many steps are refused before their assumptions are worked out" {
+  expect arranged("A?; G < A", Options { max_size: 1 }) fails :too_large(1)
+  expect arranged("A?; G < A", Options { max_size: 2 }) fails :open_assumption("A")
+  expect arranged("E!; F!; G < F", Options { max_size: 2 }) == "F G(F)"
+}

@@ -30,7 +30,7 @@ pub Problem is Shown {
         "step \"{step}\" assumes \"{name}\", which isn't an assumption"
       :circular(ids) => "these steps rely on each other in a circle: {ids.join(", ")}"
       :open_assumption(id) => "the goal still depends on the assumption \"{id}\""
-      :too_large(limit) => "the argument has more steps and blocks than max_size, which is {limit}"
+      :too_large(limit) => "the argument is too large or too tangled for max_size, which is {limit}"
     }
   }
 }

@@ -19,17 +19,35 @@ fn main() {
   check("a cascade of merges", cascade(size / 4), 3 * (size / 4) + 2)
   check("nested blocks", nested(size.isqrt()), 2 * size.isqrt() + 2)
 
-  // Without a limit, this one would have more than 2^60 lines.
-  _ = explain(doubling(60), "goal", Options { max_size: size }) catch :too_large(_) { return }
-  panic("the limit was ignored")
+  // Without a limit, the first would have more than 2^60 lines, the second would take quadratic
+  // time, and the third quadratic memory.
+  check_refused("doubling blocks", doubling(60), size)
+  check_refused("a backward cascade", backward_cascade(size / 10), size)
+  check_refused("separate assumptions", separate_assumptions(size / 4), size / 10)
 }
 
 fn check(name: Str, derivation: Derivation, line_count: Int) {
   start = Clock.monotonic()
   made = explain(derivation, "goal")
   bytes = made.outline().size + made.prose(80).size
-  Console.print("{name}: {made.lines.size} lines, {bytes} bytes, {Clock.monotonic() - start}")
+  report(name, "{made.lines.size} lines, {bytes} bytes", Clock.monotonic() - start)
   if made.lines.size != line_count { panic("the argument has the wrong number of lines") }
+}
+
+fn check_refused(name: Str, derivation: Derivation, max_size: Size) {
+  start = Clock.monotonic()
+  _ = explain(derivation, "goal", Options { max_size }) catch :too_large(_) {
+    report(name, "refused", Clock.monotonic() - start)
+    return
+  }
+
+  panic("the limit was ignored")
+}
+
+// At the default size, each shape takes under a second. The rest is room for a slow machine.
+fn report(name: Str, outcome: Str, time: Duration) {
+  Console.print("{name}: {outcome}, {time}")
+  if time > 30s { panic("that took too long") }
 }
 
 fn started() -> Derivation {
@@ -72,14 +90,20 @@ fn wide(size: Int) -> Derivation {
 }
 
 // Each step takes in one more of the block's assumptions.
-fn wide_block(size: Int) -> Derivation {
-  var derivation = started(), block = Block { assuming: [], shows: "s{size}" }
+fn add_wide_block(edit derivation: Derivation, size: Int) -> Block {
+  var block = Block { assuming: [], shows: "s{size}" }
   for i in 1..=size {
     derivation.assumption("a{i}", "A{i}")
     derivation.step("s{i}", "S{i}", "plain", ["s{i - 1}", "a{i}"])
     block.assuming.push("a{i}")
   }
 
+  block
+}
+
+fn wide_block(size: Int) -> Derivation {
+  var derivation = started()
+  block = add_wide_block(edit derivation, size)
   derivation.step("goal", "G", "plain", blocks: [block])
   derivation
 }
@@ -99,17 +123,43 @@ fn learned_clauses(size: Int) -> Derivation {
 
 // Each block derives from its assumption what's already known. Merging that frees the next step
 // from the block, and only then is it known in the next block.
-fn cascade(count: Int) -> Derivation {
-  var derivation = started(), blocks = List<Block>()
+fn add_cascade(edit derivation: Derivation, count: Int, also_using: [Text]) -> List<Block> {
+  var blocks = List<Block>()
   for i in 0..count {
     derivation.assumption("a{i}", "A{i}")
     derivation.step("again{i}", "S{i}", "plain", ["a{i}"])
     derivation.step("s{i + 1}", "S{i + 1}", "plain", ["again{i}"])
-    derivation.step("c{i}", "C{i}", "plain", ["s{i + 1}", "a{i}"])
+    derivation.step("c{i}", "C{i}", "plain", also_using + ["s{i + 1}", "a{i}"])
     blocks.push(Block { assuming: ["a{i}"], shows: "c{i}" })
   }
 
+  blocks
+}
+
+fn cascade(count: Int) -> Derivation {
+  var derivation = started()
+  blocks = add_cascade(edit derivation, count, [])
   derivation.step("goal", "G", "plain", ["s0"], blocks)
+  derivation
+}
+
+// The blocks are read backward, inside another. So each freed step is lifted above a block that has
+// already been merged, which takes another round.
+fn backward_cascade(count: Int) -> Derivation {
+  var derivation = started()
+  derivation.assumption("outer", "O")
+  blocks = add_cascade(edit derivation, count, ["outer"])
+  derivation.step("all", "L", "plain", blocks: blocks.reversed())
+  derivation.step("goal", "G", "plain", ["s0"], [Block { assuming: ["outer"], shows: "all" }])
+  derivation
+}
+
+// Each assumption of a wide block has a block of its own too, so none can stand for another.
+fn separate_assumptions(count: Int) -> Derivation {
+  var derivation = started()
+  wide_one = add_wide_block(edit derivation, count)
+  narrow = wide_one.assuming.map(id => Block { assuming: [id], shows: id })
+  derivation.step("goal", "G", "plain", blocks: narrow + [wide_one])
   derivation
 }
 
