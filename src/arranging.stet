@@ -4,7 +4,7 @@ import ./derivation { Derivation }
 import ./folding { fold_routine }
 import ./layout { Refusal, lay_out }
 import ./merging { merge_repeats }
-import ./node { Node }
+import ./node { Node, drop_repeated_premises }
 import ./problem { Problem }
 import ./resolving { resolve }
 
@@ -38,6 +38,9 @@ fn simplest_layout(take nodes: List<Node>, max_size: Size?) -> List<Node> fails 
   // Each node will be laid out at least once. This doesn't wait for lay_out to count them, since it
   // first works out their assumptions, which can take quadratic memory.
   if max_size is some(limit) and nodes.size > limit { fail :too_large(limit) }
+
+  // A step's premises are copied into each block that repeats it, and max_size doesn't count them.
+  drop_repeated_premises(edit nodes)
 
   var total_size = 0
   loop {

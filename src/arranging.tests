@@ -97,3 +97,8 @@ test "too many steps are refused before their assumptions are worked out" {
   expect arranged("A?; G < A", Options { max_size: 2 }) fails :open_assumption("A")
   expect arranged("E!; F!; G < F", Options { max_size: 2 }) == "F G(F)"
 }
+
+test "a premise that's named many times is laid out once in each block" {
+  expect arranged("F!; A?; B?; X < A F A F A; G < A:X A,B:X A:X")
+    == "F [ A X(A F) :X] [ A B X(A F) :X] G(:X :X)"
+}

@@ -33,6 +33,14 @@ pub fn Node.moved(self, positions: [Size]) -> Node {
   Node { ..self, kind, premises: @premises.map(at => positions[at]) }
 }
 
+// Keeps just the first mention of each of a node's premises.
+pub fn drop_repeated_premises(edit nodes: List<Node>) {
+  var last_user = List<Size?>.filled(nodes.size, none)
+  for at in 0..nodes.size {
+    nodes[at].premises.retain(premise => replace(edit last_user[premise], at) != at)
+  }
+}
+
 // No node is listed twice, and each comes after its premises.
 pub spec fn is_valid_order(nodes: [Node], order: [Size]) -> Bool {
   every position, at in order {

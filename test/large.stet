@@ -17,6 +17,7 @@ fn main() {
   check("one wide block", wide_block(size), 2 * size + 2)
   check("learned clauses", learned_clauses(size), 3 * size + 2)
   check("a cascade of merges", cascade(size / 4), 3 * (size / 4) + 2)
+  check("a repeated premise", repeated_premise(size / 100, size), 3 * (size / 100) + 1)
   check("nested blocks", nested(size.isqrt()), 2 * size.isqrt() + 2)
 
   // Without a limit, the first would have more than 2^60 lines, the second would take quadratic
@@ -160,6 +161,17 @@ fn separate_assumptions(count: Int) -> Derivation {
   wide_one = add_wide_block(edit derivation, count)
   narrow = wide_one.assuming.map(id => Block { assuming: [id], shows: id })
   derivation.step("goal", "G", "plain", blocks: narrow + [wide_one])
+  derivation
+}
+
+// One step names its premise over and over, and has to be repeated in every block.
+fn repeated_premise(block_count: Int, mentions: Int) -> Derivation {
+  var derivation = started()
+  derivation.assumption("a", "A")
+  derivation.step("x", "X", "plain", List<Text>.filled(mentions, "a"))
+  for i in 0..block_count { derivation.assumption("b{i}", "B{i}") }
+  blocks = List.filled_by(block_count, i => Block { assuming: ["a", "b{i}"], shows: "x" })
+  derivation.step("goal", "G", "plain", blocks: blocks)
   derivation
 }
 
