@@ -31,30 +31,23 @@ pub fn Assumptions.overlaps(self, other: Assumptions) -> Bool {
 pub fn open_assumptions(nodes: [Node]) -> List<Assumptions> {
   leaders = find_leaders(nodes)
   var open = List<Assumptions>()
-  for at, node in nodes { open.push(assumptions_of(at, node, open, leaders)) }
-  open
-}
-
-// Returns the same for the one node `at`, given what the nodes before it leave open.
-pub fn assumptions_of(
-  at: Size,
-  node: Node,
-  open: [Assumptions],
-  leaders: Map<Size, Size>,
-) -> Assumptions {
-  match node.kind {
-    :assumption => Assumptions.of([leaders[at]])
-    :fact | :inference | :routine => union(node.premises.map(premise => open[premise]))
-    :block(assumed) => {
-      closed = Assumptions.of(assumed)
-      Assumptions.of(open[node.premises[0]].nodes().filter(each => not closed.has(each)))
-    }
+  for at, node in nodes {
+    open.push(match node.kind {
+      :assumption => Assumptions.of([leaders[at]])
+      :fact | :inference | :routine => union(node.premises.map(premise => open[premise]))
+      :block(assumed) => {
+        closed = Assumptions.of(assumed)
+        Assumptions.of(open[node.premises[0]].nodes().filter(each => not closed.has(each)))
+      }
+    })
   }
+
+  open
 }
 
 // Assumptions that are always made together are in force together, so the first can stand for them
 // all. Otherwise a block with very many would need a different set of them for each of its steps.
-pub fn find_leaders(nodes: [Node]) -> Map<Size, Size> {
+fn find_leaders(nodes: [Node]) -> Map<Size, Size> {
   var blocks_of = Map<Size, List<Size>>()
   for at, node in nodes {
     if node.kind is :assumption { blocks_of[at] = [] }

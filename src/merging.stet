@@ -1,7 +1,6 @@
 // Replaces each node that says what the reader already knows with the node that said it first.
 
-import ./assumptions { Assumptions, assumptions_of, find_leaders }
-import ./node { Node }
+import ./node { Node, block_openers }
 
 type Meaning = statement(Size) | block((List<Size>, Size))
 
@@ -10,21 +9,17 @@ type Meaning = statement(Size) | block((List<Size>, Size))
 pub fn merge_repeats(layout: [Node]) -> List<Node>? {
   require not layout.is_empty()
 
-  var merger = Merger {
-    layout,
-    leaders: find_leaders(layout),
-    positions: List<Size>.filled(layout.size, 0),
-    open: List.filled(layout.size, Assumptions.of([])),
-    is_closed: List.filled(layout.size, false),
-  }
+  var merger = Merger { positions: List<Size>.filled(layout.size, 0) }
 
   // Facts go first, so that what's given is never derived as well.
   for at, node in layout {
-    if node.kind is :fact { merger.add(at) }
+    if node.kind is :fact { merger.add(at, node) }
   }
 
+  opens_block = block_openers(layout)
   for at, node in layout {
-    if node.kind is not :fact { merger.add(at) }
+    if opens_block[at] { merger.open_scope() }
+    if node.kind is not :fact { merger.add(at, node) }
   }
 
   if merger.kept.size == layout.size { return none }
@@ -34,48 +29,73 @@ pub fn merge_repeats(layout: [Node]) -> List<Node>? {
   merger.kept
 }
 
-// Apart from the premises in `kept`, this refers to nodes by their positions in the layout.
+const outermost = 0
+
+// The inside of a block, or the whole argument. An inner scope comes after those around it.
+type Scope {
+  parent: Size,
+  is_open: Bool = true,
+  last_user: Size = 0,  // The latest node in `kept` that has a premise whose home is here.
+}
+
 type Merger {
-  layout: [Node],
-  leaders: Map<Size, Size>,
-  positions: List<Size>,    // Where each node is in `kept`.
-  open: List<Assumptions>,  // What each node depends on, now that repeats have been replaced.
-  is_closed: List<Bool>,    // Whether each assumption's block has ended.
+  positions: List<Size>,  // Where each node of the layout is in `kept`.
   kept: List<Node> = [],
+  homes: List<Size> = [],  // Each kept node is known until this scope closes.
+  scopes: List<Scope> = [Scope { parent: outermost }],
+  innermost: Size = outermost,
   said_by: Map<Meaning, Size> = Map(),
 }
 
-fn Merger.add(edit self, at: Size) {
-  layout = @layout
-  node = layout[at]
-  if node.kind is :block(assumed) {
-    for assumption in assumed { @is_closed[assumption] = true }
-  }
+fn Merger.open_scope(edit self) {
+  @scopes.push(Scope { parent: @innermost })
+  @innermost = @scopes.size - 1
+}
 
-  entry = @said_by.position_or_insert(@meaning(node), at)
-  if not @is_in_force(@said_by.value_at(entry)) { @said_by.value_at(entry) = at }
-  first = @said_by.value_at(entry)
+fn Merger.close_scope(edit self) {
+  @scopes[@innermost].is_open = false
+  @innermost = @scopes[@innermost].parent
+}
+
+fn Merger.add(edit self, at: Size, original: Node) {
+  node = original.moved(@positions)
+  if node.kind is :block(_) { @close_scope() }
+  edit first = @said_by.get_or_insert(@meaning(node), @kept.size)
+  if first < @kept.size and not @scopes[@homes[first]].is_open { first = @kept.size }
 
   // A block needs its own assumptions, even ones that are already known.
-  if first == at or node.kind is :assumption {
-    @open[at] = assumptions_of(at, node, @open, @leaders)
+  if first == @kept.size or node.kind is :assumption {
     @positions[at] = @kept.size
-    @kept.push(node.moved(@positions))
+    @keep(node)
   } else {
-    @open[at] = @open[first]
-    @positions[at] = @positions[first]
+    @positions[at] = first
+  }
+}
+
+fn Merger.keep(edit self, take node: Node) {
+  for premise in node.premises { @scopes[@homes[premise]].last_user = @kept.size }
+  @homes.push(@home(node))
+  @kept.push(node)
+}
+
+// This goes by what the node uses now, and not by where it was laid out. Otherwise each step that a
+// merge frees from its block would take another round to be known in the next.
+fn Merger.home(self, node: Node) -> Size {
+  match node.kind {
+    :assumption => @innermost
+    :fact | :inference | :routine => node.premises.map(at => @homes[at]).max() else outermost
+    :block(assumed) => {
+      var scope = @innermost
+      while scope != outermost and @scopes[scope].last_user < assumed[0] {
+        scope = @scopes[scope].parent
+      }
+
+      scope
+    }
   }
 }
 
 fn Merger.meaning(self, node: Node) -> Meaning {
   :block(assumed) = node.kind else return :statement(node.statement)
-  :block((assumed.map(at => @layout[at].statement).sorted(), node.statement))
-}
-
-// This goes by the innermost assumption that the node still depends on, and not by where it was
-// laid out. Otherwise each step that a merge frees from its block would take another round to be
-// known.
-fn Merger.is_in_force(self, at: Size) -> Bool {
-  innermost = @open[at].nodes().last() else return true
-  not @is_closed[innermost]
+  :block((assumed.map(at => @kept[at].statement).sorted(), node.statement))
 }

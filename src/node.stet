@@ -41,6 +41,16 @@ pub fn drop_repeated_premises(edit nodes: List<Node>) {
   }
 }
 
+// Says of each node in a layout whether it's the first assumption of a block.
+pub fn block_openers(layout: [Node]) -> List<Bool> {
+  var opens_block = List.filled(layout.size, false)
+  for node in layout {
+    if node.kind is :block(assumed) { opens_block[assumed[0]] = true }
+  }
+
+  opens_block
+}
+
 // No node is listed twice, and each comes after its premises.
 pub spec fn is_valid_order(nodes: [Node], order: [Size]) -> Bool {
   every position, at in order {

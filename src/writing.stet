@@ -2,13 +2,10 @@
 
 import ./derivation { Derivation }
 import ./line { Citation, Line, Role, Span }
-import ./node { Node }
+import ./node { Node, block_openers }
 
 pub fn write_lines(derivation: Derivation, layout: [Node]) -> List<Line> {
-  var opens_block = List.filled(layout.size, false)
-  for node in layout {
-    if node.kind is :block(assumed) { opens_block[assumed[0]] = true }
-  }
+  opens_block = block_openers(layout)
 
   // For each node, these hold how to cite it and how many lines came before it.
   var citations = List<Citation>(), positions = List<Size>()
