@@ -88,7 +88,7 @@ test "a cascade that takes a round for each block is refused, unless the limit h
   unlimited = arranged(sketch)
   expect not unlimited.contains("'")
   expect arranged(sketch, Options { max_size: 505 }) fails :too_large(505)
-  expect arranged(sketch, Options { max_size: 5_000 }) == unlimited
+  expect arranged(sketch, Options { max_size: 7_000 }) == unlimited
   expect arranged(cascade(15, true), Options { max_size: 80 }) succeeds
 }
 
@@ -101,4 +101,18 @@ test "too many steps are refused before their assumptions are worked out" {
 test "a premise that's named many times is laid out once in each block" {
   expect arranged("F!; A?; B?; X < A F A F A; G < A:X A,B:X A:X")
     == "F [ A X(A F) :X] [ A B X(A F) :X] G(:X :X)"
+}
+
+test "many premises are only refused if they're repeated in many blocks" {
+  names = List.filled_by(100, i => "F{i}")
+  facts = "{names.join("!; ")}!"
+  lemmas = List.filled_by(100, i => "L{i}")
+  dense = lemmas.map(lemma => "{lemma} < {names.join(" ")}").join("; ")
+  expect arranged("{facts}; {dense}; G < {lemmas.join(" ")}", Options { max_size: 201 }) succeeds
+
+  cases = List.filled_by(1_000, i => "B{i}")
+  blocks = cases.map(name => "A,{name}:X").join(" ")
+  repeated = "{facts}; A?; {cases.join("?; ")}?; X < A {names.join(" ")}; G < {blocks}"
+  expect arranged(repeated, Options { max_size: 4_101 }) fails :too_large(4_101)
+  expect arranged(repeated, Options { max_size: 5_000 }) succeeds
 }

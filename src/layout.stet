@@ -5,13 +5,14 @@
 // if separate blocks each make an assumption that it depends on.
 
 import ./assumptions { Assumptions, left_open, open_assumptions }
+import ./budget { Budget }
 import ./node { Kind, Node, reordered }
 
 pub type Refusal = open_assumption(Size) | too_large(Size)
 
 // Returns the nodes that the goal uses, in reading order. A block is laid out as its assumptions,
 // then what's inside it, and last its own node, which closes it.
-pub fn lay_out(nodes: [Node], max_size: Size? = none) -> List<Node> fails Refusal {
+pub fn lay_out(nodes: [Node], edit budget: Budget) -> List<Node> fails Refusal {
   require not nodes.is_empty()
 
   goal = nodes.size - 1
@@ -21,12 +22,13 @@ pub fn lay_out(nodes: [Node], max_size: Size? = none) -> List<Node> fails Refusa
   // A stack of tasks stands in for recursion, since a solver's chains can be very long.
   var placer = Placer { nodes, open, tasks: [:visit(Visit { node: goal, scope: outermost })] }
   while placer.tasks.pop() is some(task) {
+    start = placer.placed.size
     match task {
       :visit(visit) => placer.visit(visit)
       :finish(finish) => placer.finish(finish)
     }
 
-    if max_size is some(limit) and placer.placed.size > limit { fail :too_large(limit) }
+    for node in placer.placed[start..] { budget.spend(node, placer.placed.size) }
   }
 
   reordered(placer.placed, reading_order(placer.scopes))

@@ -3,7 +3,9 @@ import ./sketching { derivation_of, sketch_of }
 
 fn laid_out(sketch: Str, max_size: Size? = none) -> Text {
   derivation = derivation_of(sketch)
-  sketch_of(derivation, lay_out(resolve(derivation, "G"), max_size))
+  nodes = resolve(derivation, "G")
+  var budget = Budget(nodes, max_size)
+  sketch_of(derivation, lay_out(nodes, edit budget))
 }
 
 test "a fact is stated just before the conclusion that first uses it" {
@@ -37,4 +39,10 @@ test "an assumption that's also used outside its block is refused" {
 test "the limit counts steps and blocks" {
   expect laid_out("A?; X < A; G < A:X", 4) == "[ A X(A) :X] G(:X)"
   expect laid_out("A?; X < A; G < A:X", 3) fails Refusal.too_large(3)
+}
+
+test "the limit counts a step each time that it's repeated" {
+  sketch = "A?; X < A; Y < X; G < A:X A:Y"
+  expect laid_out(sketch, 8) == "[ A X(A) :X] [ A X(A) Y(X) :Y] G(:X :Y)"
+  expect laid_out(sketch, 7) fails Refusal.too_large(7)
 }

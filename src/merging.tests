@@ -1,11 +1,14 @@
+import ./budget { Budget }
 import ./layout { lay_out }
 import ./resolving { resolve }
 import ./sketching { derivation_of, sketch_of }
 
 fn after_one_round(sketch: Str) -> Text {
   derivation = derivation_of(sketch)
-  merged = merge_repeats(lay_out(resolve(derivation, "G"))) else return "no repeats"
-  sketch_of(derivation, lay_out(merged))
+  nodes = resolve(derivation, "G")
+  var budget = Budget(nodes, none)
+  merged = merge_repeats(lay_out(nodes, edit budget)) else return "no repeats"
+  sketch_of(derivation, lay_out(merged, edit budget))
 }
 
 test "a step that a merge frees from its block is known in the next block, in the same round" {

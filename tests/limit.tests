@@ -1,0 +1,20 @@
+// Tries max_size on random derivations, none of which should run out of work before it's too large.
+
+import argument { Options, explain }
+import /src/budget { Budget }
+import /src/layout { lay_out }
+import /src/resolving { resolve }
+import ./samples { sample_of }
+
+test "max_size refuses just what's larger, and changes nothing that fits" (seed: u32) {
+  sample = sample_of(seed, each(8, 24))
+  derivation = sample.derivation()
+  goal = "{sample.goal()}"
+  nodes = resolve(derivation, goal)
+  var unlimited = Budget(nodes, none)
+  size = lay_out(nodes, edit unlimited).size
+
+  expect explain(derivation, goal, Options { max_size: size }).lines
+    == explain(derivation, goal).lines
+  expect explain(derivation, goal, Options { max_size: size - 1 }) fails :too_large(_)
+}
