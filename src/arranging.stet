@@ -2,6 +2,7 @@
 
 import ./budget { Budget }
 import ./derivation { Derivation }
+import ./facts { uses_fact }
 import ./folding { fold_routine }
 import ./layout { Refusal, lay_out }
 import ./merging { merge_repeats }
@@ -19,14 +20,24 @@ pub data Options {
 }
 
 pub fn arrange(derivation: Derivation, goal: Str, options: Options) -> List<Node> fails Problem {
-  layout = simplest_layout(resolve(derivation, goal), options.max_size) catch Refusal(refusal) {
+  claim if succeeds {
+    unfolded(derivation, goal, options.max_size) returns whole and every fact: Text {
+      uses_fact(derivation, result, result.size - 1, fact)
+        == uses_fact(derivation, whole, whole.size - 1, fact)
+    }
+  }
+
+  layout = unfolded(derivation, goal, options.max_size)
+  if options.should_fold { fold_routine(layout) } else { layout }
+}
+
+fn unfolded(derivation: Derivation, goal: Str, max_size: Size?) -> List<Node> fails Problem {
+  simplest_layout(resolve(derivation, goal), max_size) catch Refusal(refusal) {
     match refusal {
       :open_assumption(step) => fail :open_assumption(derivation.steps.key_at(step))
       :too_large(limit) => fail :too_large(limit)
     }
   }
-
-  if options.should_fold { fold_routine(layout) } else { layout }
 }
 
 // A merge can move nodes, and so bring out another repeat. Each round has fewer nodes than the

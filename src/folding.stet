@@ -1,6 +1,8 @@
 // Folds routine steps into the conclusion that they lead to, which takes over their premises.
 
-import ./node { Node, is_same_step, is_valid_order, reordered, reordering_keeps_fact, rests_on }
+import ./node {
+  Node, is_same_step, is_valid_order, is_well_founded, reordered, reordering_keeps_fact, rests_on,
+}
 
 // Conclusions keep their order and their blocks, so folding can't bring out a new repeat.
 pub fn fold_routine(layout: [Node]) -> List<Node> {
@@ -9,9 +11,9 @@ pub fn fold_routine(layout: [Node]) -> List<Node> {
     every premise in node.premises { premise < at and node.kind is not :fact }
   }
 
-  // Folding never hides a starting fact that the goal depends on.
+  // Folding never hides a starting fact that the goal depends on, and never adds one.
   claim every fact: Size {
-    if rests_on(layout, layout.size - 1, fact) { rests_on(result, result.size - 1, fact) }
+    rests_on(layout, layout.size - 1, fact) == rests_on(result, result.size - 1, fact)
   }
 
   hosts = find_hosts(layout)
@@ -19,9 +21,10 @@ pub fn fold_routine(layout: [Node]) -> List<Node> {
   order = shown_order(nodes, hosts)
   shown = reordered(nodes, order)
   prove every fact: Size {
-    if rests_on(layout, layout.size - 1, fact) { rests_on(shown, shown.size - 1, fact) }
+    rests_on(layout, layout.size - 1, fact) == rests_on(shown, shown.size - 1, fact)
   } by {
     absorbing_keeps_fact(layout, hosts, nodes, layout.size - 1, fact)
+    absorbing_adds_no_fact(layout, hosts, nodes, layout.size - 1, fact)
     reordering_keeps_fact(nodes, order, shown, order.size - 1, fact)
   }
 
@@ -32,7 +35,7 @@ pub fn fold_routine(layout: [Node]) -> List<Node> {
 // that two hosts need is shown, since otherwise each would derive it in passing.
 fn find_hosts(layout: [Node]) -> List<Size> {
   proved require is_well_founded(layout)
-  claim are_hosts(layout, result)
+  claim are_hosts(layout, result) and is_used_by_hosts(layout, result, 0)
   claim every at, node in layout {
     every premise in node.premises { is_kept(result, premise, at) }
   }
@@ -40,11 +43,13 @@ fn find_hosts(layout: [Node]) -> List<Size> {
   var hosts = List<Size>.filled_by(layout.size, at => at)
   var is_used = List.filled(layout.size, false)
   for at, node in reverse layout {
+    invariant is_used_by_hosts(layout, hosts, at)
     invariant every done in at..layout.size {
       every premise in layout[done].premises { is_used[premise] and is_kept(hosts, premise, done) }
     }
 
     for index, premise in node.premises {
+      invariant is_used_by_hosts(layout, hosts, at)
       invariant are_hosts(layout, hosts)
         and every each, host in hosts { host == each or host >= at }
 
@@ -73,11 +78,12 @@ fn can_fold(premise: Node, user: Node) -> Bool {
 fn absorb(layout: [Node], hosts: [Size]) -> List<Node> {
   proved require is_well_founded(layout) and are_hosts(layout, hosts)
   claim has_absorbed(layout, hosts, result, layout.size)
+  claim has_only_absorbed(layout, hosts, result)
   claim is_well_founded(result) and cites_only_shown(result, hosts)
 
   var nodes = layout.map(node => Node { ..node, premises: [] })
   for at, node in layout {
-    invariant has_absorbed(layout, hosts, nodes, at)
+    invariant has_absorbed(layout, hosts, nodes, at) and has_only_absorbed(layout, hosts, nodes)
 
     edit host = nodes[hosts[at]]
     host.premises.append(node.premises.filter(premise => hosts[premise] == premise))
@@ -121,13 +127,6 @@ fn shown_order(nodes: [Node], hosts: [Size]) -> List<Size> {
   order
 }
 
-// Premises come before their conclusions, and a fact has none.
-spec fn is_well_founded(nodes: [Node]) -> Bool {
-  every at, node in nodes {
-    every premise in node.premises { premise < at and node.kind is not :fact }
-  }
-}
-
 // Only routine steps are folded, and each into a later conclusion that's shown.
 spec fn are_hosts(layout: [Node], hosts: [Size]) -> Bool {
   hosts.size == layout.size and every at, host in hosts {
@@ -153,6 +152,23 @@ spec fn has_absorbed(layout: [Node], hosts: [Size], nodes: [Node], count: Int) -
         hosts[premise] != premise or nodes[hosts[at]].premises.has(premise)
       }
     }
+}
+
+// Each premise of a host came from the host itself, or from a step that's folded into it.
+spec fn has_only_absorbed(layout: [Node], hosts: [Size], nodes: [Node]) -> Bool {
+  every at, node in nodes {
+    every premise in node.premises {
+      any user in 0..layout.size { hosts[user] == at and layout[user].premises.has(premise) }
+    }
+  }
+}
+
+// Each folded step is a premise of its host, or of another step that's folded into that host.
+spec fn is_used_by_hosts(layout: [Node], hosts: [Size], from: Int) -> Bool {
+  every at, host in hosts {
+    host == at
+      or any user in from..layout.size { hosts[user] == host and layout[user].premises.has(at) }
+  }
 }
 
 spec fn cites_only_shown(nodes: [Node], hosts: [Size]) -> Bool {
@@ -188,5 +204,38 @@ proof fn absorbing_keeps_fact(layout: [Node], hosts: [Size], nodes: [Node], at: 
     if rests_on(layout, premise, fact) { rests_on(nodes, hosts[premise], fact) }
   } by {
     absorbing_keeps_fact(layout, hosts, nodes, premise, fact)
+  }
+}
+
+proof fn absorbing_adds_no_fact(layout: [Node], hosts: [Size], nodes: [Node], at: Int, fact: Int) {
+  require 0 <= at < layout.size, is_well_founded(layout), is_well_founded(nodes)
+  require are_hosts(layout, hosts), is_used_by_hosts(layout, hosts, 0)
+  require has_absorbed(layout, hosts, nodes, layout.size), has_only_absorbed(layout, hosts, nodes)
+  claim if rests_on(nodes, at, fact) { rests_on(layout, at, fact) }
+  decreases at
+
+  prove every premise in nodes[at].premises {
+    if rests_on(nodes, premise, fact) { rests_on(layout, premise, fact) }
+  } by {
+    absorbing_adds_no_fact(layout, hosts, nodes, premise, fact)
+  }
+
+  prove every user in 0..layout.size {
+    if rests_on(layout, user, fact) { rests_on(layout, hosts[user], fact) }
+  } by {
+    host_rests_on_fact(layout, hosts, user, fact)
+  }
+}
+
+proof fn host_rests_on_fact(layout: [Node], hosts: [Size], at: Int, fact: Int) {
+  require 0 <= at < layout.size, is_well_founded(layout)
+  require are_hosts(layout, hosts), is_used_by_hosts(layout, hosts, 0)
+  claim if rests_on(layout, at, fact) { rests_on(layout, hosts[at], fact) }
+  decreases layout.size - at
+
+  prove every user in at + 1..layout.size {
+    if rests_on(layout, user, fact) { rests_on(layout, hosts[user], fact) }
+  } by {
+    host_rests_on_fact(layout, hosts, user, fact)
   }
 }

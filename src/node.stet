@@ -14,6 +14,13 @@ pub data Node {
 // A block holds its assumptions, of which there's at least one.
 pub type Kind = fact | assumption | inference | routine | block(List<Size>)
 
+// Premises come before their conclusions, and a fact has none.
+pub spec fn is_well_founded(nodes: [Node]) -> Bool {
+  every at, node in nodes {
+    every premise in node.premises { premise < at and node.kind is not :fact }
+  }
+}
+
 // Says whether following premises from the node `at` can reach the fact whose step is `fact`.
 pub spec fn rests_on(nodes: [Node], at: Int, fact: Int) -> Bool {
   decreases max(at, 0)
@@ -99,12 +106,12 @@ pub proof fn reordering_keeps_fact(
   position: Int,
   fact: Int,
 ) {
-  require is_reordering(nodes, order, moved), 0 <= position < order.size
-  claim if rests_on(nodes, order[position], fact) { rests_on(moved, position, fact) }
+  require is_well_founded(nodes), is_reordering(nodes, order, moved), 0 <= position < order.size
+  claim rests_on(nodes, order[position], fact) == rests_on(moved, position, fact)
   decreases position
 
   prove every premise in moved[position].premises {
-    if rests_on(nodes, order[premise], fact) { rests_on(moved, premise, fact) }
+    rests_on(nodes, order[premise], fact) == rests_on(moved, premise, fact)
   } by {
     reordering_keeps_fact(nodes, order, moved, premise, fact)
   }
