@@ -2,9 +2,10 @@
 
 pub module
 
-import ./src/arranging { arrange }
+import ./src/arranging { arrange, unfolded }
 import ./src/derivation as derivations
 import ./src/ending { ends_with_goal }
+import ./src/facts { numbering_keeps_fact, shows_fact, uses_fact }
 import ./src/line
 import ./src/numbering { number_lines }
 import ./src/outline { write_outline }
@@ -38,13 +39,33 @@ pub fn explain(derivation: Derivation, goal: Str, options: Options = Options {})
     fails Problem {
   claim if succeeds { ends_with_goal(result.lines, derivation, goal) }
 
+  // The goal's citations lead back to just the facts that it rested on before any folding.
+  claim if succeeds {
+    unfolded(derivation, goal, options.max_size) returns whole and every fact: Text {
+      shows_fact(result.lines, fact) == uses_fact(derivation, whole, whole.size - 1, fact)
+    }
+  }
+
   var lines = write_lines(derivation, arrange(derivation, goal, options))
+  spec unnumbered = lines
   number_lines(edit lines)
+  prove every fact: Text { shows_fact(lines, fact) == shows_fact(unnumbered, fact) } by {
+    numbering_keeps_fact(unnumbered, lines, lines.size - 1, fact)
+  }
+
   if not check_citations(lines) { panic("the layout only cites what's in force") }
   if not check_derived_once(lines) { panic("merging leaves no repeat") }
   if not ends_with_goal(lines, derivation, goal) { panic("the layout ends with the goal") }
   proof outer_line_is_unconditional(lines, lines.size - 1)
   Argument { lines }
+}
+
+// Whatever fact a reader can trace the goal back to with every step shown, they can with folding.
+pub proof fn folding_hides_no_fact(derivation: Derivation, goal: Str, max_size: Size?, fact: Text) {
+  claim if explain(derivation, goal, Options { should_fold: false, max_size }) returns whole
+      and explain(derivation, goal, Options { should_fold: true, max_size }) returns folded {
+    shows_fact(folded.lines, fact) == shows_fact(whole.lines, fact)
+  }
 }
 
 // Returns a row for each line, with its reason in brackets. There's no newline at the end.

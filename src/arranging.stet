@@ -31,7 +31,8 @@ pub fn arrange(derivation: Derivation, goal: Str, options: Options) -> List<Node
   if options.should_fold { fold_routine(layout) } else { layout }
 }
 
-fn unfolded(derivation: Derivation, goal: Str, max_size: Size?) -> List<Node> fails Problem {
+// Returns the layout with all of its routine steps.
+pub fn unfolded(derivation: Derivation, goal: Str, max_size: Size?) -> List<Node> fails Problem {
   simplest_layout(resolve(derivation, goal), max_size) catch Refusal(refusal) {
     match refusal {
       :open_assumption(step) => fail :open_assumption(derivation.steps.key_at(step))

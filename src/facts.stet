@@ -31,3 +31,16 @@ pub spec fn uses_fact(derivation: Derivation, nodes: [Node], at: Int, fact: Str)
     derivation.steps.value_at(step).statement == fact and rests_on(nodes, at, step)
   }
 }
+
+pub proof fn numbering_keeps_fact(before: [Line], after: [Line], at: Int, fact: Str) {
+  require after.size == before.size
+  require every each, line in after { line == Line { ..before[each], number: line.number } }
+  claim leads_to(after, at, fact) == leads_to(before, at, fact)
+  decreases max(at, 0)
+
+  prove every above in 0..at {
+    leads_to(after, above, fact) == leads_to(before, above, fact)
+  } by {
+    numbering_keeps_fact(before, after, above, fact)
+  }
+}
