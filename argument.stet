@@ -7,7 +7,7 @@ import ./src/derivation as derivations
 import ./src/ending { ends_with_goal }
 import ./src/facts { numbering_keeps_fact, shows_fact, uses_fact }
 import ./src/line
-import ./src/numbering { number_lines }
+import ./src/numbering { is_well_numbered, number_lines }
 import ./src/outline { write_outline }
 import ./src/problem
 import ./src/prose { write_prose }
@@ -29,6 +29,7 @@ pub type Span = line.Span
 pub type Argument { pub readonly lines: List<Line> }
   claim is_well_cited(@lines)
   claim is_derived_once(@lines)
+  claim is_well_numbered(@lines)
 
   // The result holds outright: it's outside every block, and depends on nothing that was supposed.
   claim @lines.last() is some(last) and last.depth == 0

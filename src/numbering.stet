@@ -2,6 +2,17 @@
 
 import ./line { Citation, Line }
 
+// A line has a number exactly when another refers to it by one, and the numbers count up from 1.
+pub spec fn is_well_numbered(lines: [Line]) -> Bool {
+  every at, line in lines {
+    match line.number {
+      some(number) => is_referred_to(lines, at)
+        and number == 1 + lines[..at].count(above => above.number is not none)
+      none => not is_referred_to(lines, at)
+    }
+  }
+}
+
 spec fn is_referred_to(lines: [Line], target: Int) -> Bool {
   any at in 0..lines.size { refers_to(lines, at, target) }
 }
@@ -29,12 +40,7 @@ spec fn is_lead_in(lines: [Line], start: Int, at: Int) -> Bool {
 pub fn number_lines(edit lines: List<Line>) {
   claim lines.size == (old lines).size
   claim every at, line in lines { line == Line { ..(old lines)[at], number: line.number } }
-  claim every at, line in lines { (line.number is not none) == is_referred_to(old lines, at) }
-  claim every at, line in lines {
-    if line.number is some(number) {
-      number == 1 + lines[..at].count(above => above.number is not none)
-    }
-  }
+  claim is_well_numbered(lines)
 
   is_needed = needed_numbers(lines)
   var count = 0
