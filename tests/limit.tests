@@ -4,10 +4,10 @@ import argument { Options, explain }
 import /src/budget { Budget }
 import /src/layout { lay_out }
 import /src/resolving { resolve }
-import ./samples { sample_of }
+import ./samples { Shape, sample_of }
 
 test "max_size refuses just what's larger, and changes nothing that fits" (seed: u32) {
-  sample = sample_of(seed, each(8, 24))
+  sample = sample_of(seed, each(Shape.all))
   derivation = sample.derivation()
   goal = "{sample.goal()}"
   nodes = resolve(derivation, goal)

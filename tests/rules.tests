@@ -1,17 +1,15 @@
 // Tries each rule in NOTES.md on random derivations, using only what a caller can see.
 
 import argument { Argument, Citation, Line, Options, Span, explain }
-import ./samples { Premise, Sample, sample_of }
-
-const vocabularies: List<Size?> = [none, 8, 24]
+import ./samples { Premise, Sample, Shape, sample_of }
 
 fn explained(sample: Sample, should_fold: Bool = true) -> Argument {
   explain(sample.derivation(), "{sample.goal()}", Options { should_fold })
 }
 
 fn arguments_of(seed: u32) -> List<Argument> {
-  vocabularies.flat_map(vocabulary => {
-    [true, false].map(should_fold => explained(sample_of(seed, vocabulary), should_fold))
+  Shape.all.flat_map(shape => {
+    [true, false].map(should_fold => explained(sample_of(seed, shape), should_fold))
   })
 }
 
@@ -84,8 +82,8 @@ test "nothing is derived or given where it's already known" (seed: u32) {
 }
 
 test "folding leaves each line resting on the same facts, and accounts for each step" (seed: u32) {
-  for vocabulary in vocabularies {
-    sample = sample_of(seed, vocabulary)
+  for shape in Shape.all {
+    sample = sample_of(seed, shape)
     folded = explained(sample).lines
     whole = explained(sample, false).lines
     before = facts_by_line(whole)
@@ -96,7 +94,7 @@ test "folding leaves each line resting on the same facts, and accounts for each 
 }
 
 test "the goal leads back to just the facts that it did in the derivation" (seed: u32) {
-  sample = sample_of(seed, none)
+  sample = sample_of(seed, :all_different)
   var used = sample.support(sample.goal())
   used.add(sample.goal())
   facts = Set.of(used.filter(at => sample.steps[at].kind is :fact).map(at => "{at}"))
@@ -104,7 +102,7 @@ test "the goal leads back to just the facts that it did in the derivation" (seed
 }
 
 test "the goal is last and outside every block, and every other line is used" (seed: u32) {
-  sample = sample_of(seed, each(vocabularies))
+  sample = sample_of(seed, each(Shape.all))
   lines = explained(sample, each(true, false)).lines
   last = lines.size - 1
   expect lines[last].statement == sample.steps[sample.goal()].statement and lines[last].depth == 0
@@ -144,7 +142,7 @@ fn meaning(lines: [Line], citation: Citation) -> (List<Text>, Text) {
 }
 
 test "unfolded, each line cites just what its step relied on" (seed: u32) {
-  sample = sample_of(seed, each(vocabularies))
+  sample = sample_of(seed, each(Shape.all))
   lines = explained(sample, false).lines
   for line in lines {
     step = sample.steps[line.step.to_int() else panic("a sample's ids are numbers")]
@@ -164,7 +162,7 @@ test "unfolded, each line cites just what its step relied on" (seed: u32) {
 }
 
 test "the order that steps are added in makes no difference" (seed: u32, shuffle_seed: u32) {
-  sample = sample_of(seed, each(vocabularies))
+  sample = sample_of(seed, each(Shape.all))
   expect explain(sample.derivation(shuffle_seed), "{sample.goal()}").lines
     == explained(sample).lines
 }
@@ -174,7 +172,7 @@ test "a stray premise is refused exactly when it spoils the reasoning" (
   user: u8,
   stray: u8,
 ) {
-  var sample = sample_of(seed, each(vocabularies))
+  var sample = sample_of(seed, each(Shape.all))
   size = sample.steps.size
   edit step = sample.steps[size - 1 - user % size]
   if step.kind is :plain | :routine { step.premises.push(Premise { step: stray % (size + 1) }) }

@@ -9,9 +9,20 @@ pub data Step { statement: Text, kind: Kind, premises: List<Premise> = [] }
 pub type Kind = fact | assumption | plain | routine
 pub data Premise { assuming: List<Int> = [], step: Int }
 
-// Returns a sound derivation. A small vocabulary makes different steps state the same thing, and
-// with none, they never do.
-pub fn sample_of(seed: u32, vocabulary: Size?) -> Sample {
+pub type Shape = all_different | many_repeats | some_repeats | nested
+
+// Returns a sound derivation.
+pub fn sample_of(seed: u32, shape: Shape) -> Sample {
+  match shape {
+    :all_different => loose_sample(seed, none)
+    :many_repeats => loose_sample(seed, 8)
+    :some_repeats => loose_sample(seed, 24)
+    :nested => nested_sample(seed)
+  }
+}
+
+// A small vocabulary makes different steps state the same thing, and with none, they never do.
+fn loose_sample(seed: u32, vocabulary: Size?) -> Sample {
   var rng = random.new(seed), sample = Sample { steps: [] }
   assumption_count = 1 + rng.below(4)
   for at in 0..assumption_count + 1 + rng.below(24) {
@@ -41,10 +52,67 @@ table kind_for(roll: Int) -> Kind {
 }
 
 // Recent steps are likelier, so that most of a sample is used.
+fn recent(edit rng: random.Rng, count: Int) -> Int {
+  if rng.below(2) == 0 { rng.below(count) } else { count - 1 - rng.below(min(count, 3)) }
+}
+
 fn premise_of(edit rng: random.Rng, user: Int, assumption_count: Int) -> Premise {
-  step = if rng.below(2) == 0 { rng.below(user) } else { user - 1 - rng.below(min(user, 3)) }
+  step = recent(edit rng, user)
   if rng.below(4) > 0 { return Premise { step } }
   Premise { assuming: List.filled_by(1 + rng.below(2), _ => rng.below(assumption_count)), step }
+}
+
+// A loose sample with repeats often merges down to a few lines. This one is written block by block,
+// as a solver would, and uses every step, so one merge tends to lead to another.
+fn nested_sample(seed: u32) -> Sample {
+  var rng = random.new(seed), sample = Sample { steps: [] }
+  first = sample.add(edit rng, :fact)
+  _ = sample.add_reasoning(edit rng, [first], 3)
+  sample
+}
+
+// Adds some steps and blocks that follow from the known steps, and returns their conclusion.
+fn Sample.add_reasoning(
+  edit self,
+  edit rng: random.Rng,
+  take known: List<Int>,
+  levels: Int,
+) -> Int {
+  var unused = List<Int>()
+  for _ in 0..2 + rng.below(4) {
+    var premises =
+      List.filled_by(1 + rng.below(2), _ => Premise { step: known[recent(edit rng, known.size)] })
+    unused.retain(at => not premises.has(Premise { step: at }))
+    if rng.below(4) == 0 { premises.push(Premise { step: @add(edit rng, :fact) }) }
+    if levels > 0 and rng.below(3) == 0 {
+      assuming = List.filled_by(1 + rng.below(2), _ => @add(edit rng, :assumption))
+      step = @add_reasoning(edit rng, known + assuming, levels - 1)
+      premises.push(Premise { assuming, step })
+    }
+
+    kind = kind_for(1 + rng.below(4))
+    added = @add(edit rng, kind, premises)
+    known.push(added)
+    unused.push(added)
+  }
+
+  premises = unused.map(step => Premise { step })
+  @steps.push(Step { statement: "t{@steps.size}", kind: :plain, premises })
+  @steps.size - 1
+}
+
+// One step in three states what an earlier one did.
+fn Sample.add(
+  edit self,
+  edit rng: random.Rng,
+  kind: Kind,
+  take premises: List<Premise> = [],
+) -> Int {
+  at = @steps.size
+  is_repeat = at > 0 and rng.below(3) == 0
+  statement = if is_repeat { copy @steps[rng.below(at)].statement } else { "s{at}" }
+  @steps.push(Step { statement, kind, premises })
+  at
 }
 
 pub fn Sample.goal(self) -> Int { @steps.size - 1 }
