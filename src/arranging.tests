@@ -67,6 +67,10 @@ test "a folded step's fact moves down to its host, but stays outside blocks" {
   expect arranged("F!; A?; L ~ F; X < A L; G < A:X") == "F [ A X(F A) :X] G(:X)"
 }
 
+test "a folded step keeps its fact, even in a block that supposes the same thing" {
+  expect arranged("F!; A?; A' ~ F; X < A' A; G < A:X") == "F [ A X(F A) :X] G(:X)"
+}
+
 // Has 5 steps and blocks for each of `count`, and 5 more. Each block repeats what a merge frees
 // from the one before it, or if they're read backward, from the one after it.
 fn cascade(count: Int, is_backward: Bool) -> Text {

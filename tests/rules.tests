@@ -1,7 +1,7 @@
 // Tries each rule in NOTES.md on random derivations, using only what a caller can see.
 
 import argument { Argument, Citation, Line, Options, Span, explain }
-import ./samples { Premise, Sample, Shape, sample_of }
+import ./samples { Premise, Sample, Shape, Step, sample_of }
 
 fn explained(sample: Sample, should_fold: Bool = true) -> Argument {
   explain(sample.derivation(), "{sample.goal()}", Options { should_fold })
@@ -95,10 +95,15 @@ test "folding leaves each line resting on the same facts, and accounts for each 
 
 test "the goal leads back to just the facts that it did in the derivation" (seed: u32) {
   sample = sample_of(seed, :all_different)
-  var used = sample.support(sample.goal())
-  used.add(sample.goal())
-  facts = Set.of(used.filter(at => sample.steps[at].kind is :fact).map(at => "{at}"))
+  facts = Set.of(sample.used_facts().map(at => "{at}"))
   expect facts_by_line(explained(sample).lines).last() == ("{sample.goal()}", facts)
+}
+
+test "the goal keeps every fact if steps are supplied twice, under different ids" (seed: u32) {
+  sample = sample_of(seed, :all_different)
+  lines = explained(sample.doubled(seed), each(true, false)).lines
+  expect grounds(lines)[lines.size - 1].map(at => copy lines[at].statement).sorted()
+    == sample.used_facts().map(at => copy sample.steps[at].statement).sorted()
 }
 
 test "the goal is last and outside every block, and every other line is used" (seed: u32) {
@@ -127,8 +132,10 @@ test "a line is only inside a block if it depends on that block's assumptions" (
   }
 }
 
-// Returns what a citation supposes, and what it shows.
-fn meaning(lines: [Line], citation: Citation) -> (List<Text>, Text) {
+// What a premise supposes, and what it shows.
+type Meaning = (List<Text>, Text)
+
+fn meaning(lines: [Line], citation: Citation) -> Meaning {
   match citation {
     :line(at) => ([], lines[at].statement)
     :block(span) => {
@@ -141,23 +148,80 @@ fn meaning(lines: [Line], citation: Citation) -> (List<Text>, Text) {
   }
 }
 
+fn relied_on(sample: Sample, step: Step) -> Set<Meaning> {
+  Set.of(step.premises.map(premise => {
+    assumed = Set.of(premise.assuming).map(at => copy sample.steps[at].statement)
+    (assumed.sorted(), copy sample.steps[premise.step].statement)
+  }))
+}
+
+fn position_of(id: Str) -> Int { id.to_int() else panic("a sample's ids are numbers") }
+
 test "unfolded, each line cites just what its step relied on" (seed: u32) {
   sample = sample_of(seed, each(Shape.all))
   lines = explained(sample, false).lines
   for line in lines {
-    step = sample.steps[line.step.to_int() else panic("a sample's ids are numbers")]
+    step = sample.steps[position_of(line.step)]
     cited = Set.of(line.cites.map(citation => meaning(lines, citation)))
-    relied_on = step.premises.map(premise => {
-      assumed = Set.of(premise.assuming).map(at => copy sample.steps[at].statement)
-      (assumed.sorted(), copy sample.steps[premise.step].statement)
-    })
-
     expect line.statement == step.statement
     if line.role is :recalled {
       expect cited.keys() == [([], line.statement)]
     } else {
-      expect cited == Set.of(relied_on) and (line.role is :given) == (step.kind is :fact)
+      expect cited == relied_on(sample, step) and (line.role is :given) == (step.kind is :fact)
     }
+  }
+}
+
+fn cited_assumptions(lines: [Line], line: Line) -> Set<Meaning> {
+  cites =
+    line.cites.filter(each => each is :line(at) and lines[at].role is :assumed | :also_assumed)
+  Set.of(cites.map(each => meaning(lines, each)))
+}
+
+// This compares with the derivation, and not with the unfolded argument. So whichever of a
+// statement's derivations is shown, no fact that it needs can be missing.
+test "folded, each line cites all that its steps relied on, and gives only real facts" (seed: u32) {
+  sample = sample_of(seed, each(Shape.all))
+  lines = explained(sample).lines
+  facts = sample.used_facts()
+  for line in lines {
+    if line.role is :recalled { continue }
+    expect (line.role is :given) == facts.has(position_of(line.step))
+    expect line.folded.all(id => sample.steps[position_of(id)].kind is :routine)
+
+    var needed = Set<Meaning>(), derived = Set<Meaning>()
+    for id in line.folded + [line.step] {
+      step = sample.steps[position_of(id)]
+      needed.add_all(relied_on(sample, step).difference(derived))
+      derived.put(([], copy step.statement))
+
+      // A block may suppose what a folded step derived, and a step may name that assumption.
+      needed.add_all(relied_on(sample, step).intersection(cited_assumptions(lines, line)))
+    }
+
+    expect needed == Set.of(line.cites.map(citation => meaning(lines, citation)))
+  }
+}
+
+test "a block isn't gone through again while it can still be cited" (seed: u32) {
+  for made in arguments_of(seed) {
+    for allowed in citable(made.lines) {
+      blocks = allowed.filter(each => each is :block(_)).map(each => meaning(made.lines, each))
+      expect Set.of(blocks).size == blocks.size
+    }
+  }
+}
+
+test "a routine step is shown only for one of the reasons in NOTES.md" (seed: u32) {
+  lines = explained(sample_of(seed, each(Shape.all))).lines
+  citations = lines.flat_map(line => line.cites)
+  for at, line in lines {
+    if line.role != :derived("by routine") { continue }
+    expect at == lines.size - 1
+      or citations.any(each => each is :block(span) and span.last == at)
+      or lines.any(each => each.role is :recalled and each.cites == [:line(at)])
+      or line.cites.is_empty()
+      or citations.count(each => each == :line(at)) >= 2
   }
 }
 

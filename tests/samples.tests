@@ -115,6 +115,22 @@ fn Sample.add(
   at
 }
 
+// Returns this sample with each step supplied twice, and each premise naming either copy. An
+// assumption is always named by its first copy, since a block closes it by id.
+pub fn Sample.doubled(self, seed: u32) -> Sample {
+  var rng = random.new(seed), steps = List<Step>()
+  for at in 0..2 * @steps.size {
+    premises = @steps[at / 2].premises.map(premise => {
+      which = if @steps[premise.step].kind is :assumption { 0 } else { rng.below(2) }
+      Premise { assuming: premise.assuming.map(each => 2 * each), step: 2 * premise.step + which }
+    })
+
+    steps.push(Step { ..@steps[at / 2], premises })
+  }
+
+  Sample { steps }
+}
+
 pub fn Sample.goal(self) -> Int { @steps.size - 1 }
 
 pub fn Sample.derivation(self, shuffle_seed: u32 = 0) -> Derivation {
@@ -163,6 +179,12 @@ pub fn Sample.support(self, at: Int) -> Set<Int> {
   }
 
   found
+}
+
+pub fn Sample.used_facts(self) -> Set<Int> {
+  var used = @support(@goal())
+  used.add(@goal())
+  used.filter(at => @steps[at].kind is :fact)
 }
 
 pub fn Sample.is_sound(self) -> Bool {
