@@ -1,6 +1,6 @@
 // Tries each rule in NOTES.md on random derivations, using only what a caller can see.
 
-import argument { Argument, Citation, Line, Options, Span, explain }
+import argument { Argument, Citation, Line, Options, Problem, Role, Span, explain }
 import ./samples { Premise, Sample, Shape, Step, sample_of }
 
 fn explained(sample: Sample, should_fold: Bool = true) -> Argument {
@@ -231,7 +231,7 @@ test "the order that steps are added in makes no difference" (seed: u32, shuffle
     == explained(sample).lines
 }
 
-test "a stray premise is refused exactly when it spoils the reasoning" (
+test "a stray premise is refused exactly when it spoils the reasoning, and for a true reason" (
   seed: u32,
   user: u8,
   stray: u8,
@@ -241,8 +241,27 @@ test "a stray premise is refused exactly when it spoils the reasoning" (
   edit step = sample.steps[size - 1 - user % size]
   if step.kind is :plain | :routine { step.premises.push(Premise { step: stray % (size + 1) }) }
 
-  is_accepted = (explained(sample).lines.size > 0) catch _ { false }
-  expect is_accepted == sample.is_sound()
+  _ = explained(sample) catch problem {
+    expect not sample.is_sound() and is_true_of(problem, sample)
+    return
+  }
+
+  expect sample.is_sound()
+}
+
+fn is_true_of(problem: Problem, sample: Sample) -> Bool {
+  match problem {
+    :unknown_step(mention) => relies_on(sample, mention.step, mention.name)
+      and position_of(mention.name) >= sample.steps.size
+    :circular(ids) => not ids.is_empty()
+      and every at, id in ids { relies_on(sample, id, ids[(at + 1) % ids.size]) }
+    :open_assumption(id) => sample.open_assumptions(sample.goal()).has(position_of(id))
+    else => false
+  }
+}
+
+fn relies_on(sample: Sample, user: Str, used: Str) -> Bool {
+  sample.steps[position_of(user)].premises.any(premise => premise.step == position_of(used))
 }
 
 // Works out what each row of an outline cites from its text alone.
@@ -278,6 +297,21 @@ test "every citation can be read back from the outline" (seed: u32) {
   }
 }
 
+test "an outline's row has its line's number, depth and statement, and says what's given" (
+  seed: u32,
+) {
+  for made in arguments_of(seed) {
+    rows = made.outline().lines().filter(row => row.has('['))
+    for at, line in made.lines {
+      margin = if line.number is some(number) { "{number}. " } else { "" }
+      expect rows[at].trim_start()
+        .starts_with("{margin}{"| ".repeat(line.depth)}{line.statement}  [")
+      expect rows[at].ends_with("[given]") == (line.role is :given)
+      expect rows[at].ends_with("[assumed]") == (line.role is :assumed | :also_assumed)
+    }
+  }
+}
+
 fn is_statement(word: Str) -> Bool { word[0] is 's' | 't' and word[1..].to_int() is not none }
 
 test "prose states each line once, and refers back to exactly the numbers that it gives" (
@@ -303,5 +337,59 @@ test "prose states each line once, and refers back to exactly the numbers that i
     }
 
     expect referred_to == Set.of(given)
+  }
+}
+
+// What a reader can tell about a line.
+type Reading { standing: Standing, depth: Size, cites: Set<Citation> = Set() }
+type Standing = given | supposed | concluded
+
+table standing_of(role: Role) -> Standing {
+  :given                    => :given
+  :assumed or :also_assumed => :supposed
+  :derived(_) or :recalled  => :concluded
+}
+
+table standing_after(first_word: Str) -> Standing {
+  "We"      => :given
+  "Suppose" => :supposed
+  else      => :concluded
+}
+
+type ProseReader { lines: List<Reading> = [], numbered: Map<Text, Size> = Map() }
+
+// A sentence concludes its last statement, and any others are facts that it takes in.
+fn ProseReader.add_sentence(edit self, sentence: Str, depth: Size) {
+  words = sentence.words().map(word => word.trim_chars(ascii_set(",.")))
+  last = words.find_last_where(is_statement) else panic("a sentence states something")
+  var cites = Set<Citation>()
+  if words[0] is "So" | "Then" | "And" or words[1] == "this" { cites.add(:line(@lines.size - 1)) }
+  for index, word in words {
+    if index == last {
+      @lines.push(Reading { standing: standing_after(words[0]), depth, cites })
+    } else if is_statement(word) {
+      cites.add(:line(@lines.size))
+      @lines.push(Reading { standing: :given, depth })
+    } else if word.strip_prefix("(")?.strip_suffix(")") is some(inside) {
+      if is_statement(words[index - 1]) {
+        @numbered[inside] = @lines.size - 1
+      } else {
+        cites.add(citation_of(inside, @numbered))
+      }
+    }
+  }
+}
+
+test "each line's citations, depth and standing can be read back from the prose" (seed: u32) {
+  for made in arguments_of(seed) {
+    var reader = ProseReader {}
+    for paragraph in made.prose().split_text("\n\n") {
+      depth = paragraph.skip(0, " ") / 4
+      for sentence in paragraph.split_text(". ") { reader.add_sentence(sentence, depth) }
+    }
+
+    expect reader.lines == made.lines.map(line => {
+      Reading { standing: standing_of(line.role), depth: line.depth, cites: Set.of(line.cites) }
+    })
   }
 }
