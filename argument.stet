@@ -50,6 +50,8 @@ pub fn explain(derivation: Derivation, goal: Str, options: Options = Options {})
   var lines = write_lines(derivation, arrange(derivation, goal, options))
   spec unnumbered = lines
   number_lines(edit lines)
+
+  // Numbering changes no citation.
   prove every fact: Text { shows_fact(lines, fact) == shows_fact(unnumbered, fact) } by {
     numbering_keeps_fact(unnumbered, lines, lines.size - 1, fact)
   }

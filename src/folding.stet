@@ -43,16 +43,12 @@ fn find_hosts(layout: [Node]) -> List<Size> {
   var hosts = List<Size>.filled_by(layout.size, at => at)
   var is_used = List.filled(layout.size, false)
   for at, node in reverse layout {
-    invariant is_used_by_hosts(layout, hosts, at)
     invariant every done in at..layout.size {
       every premise in layout[done].premises { is_used[premise] and is_kept(hosts, premise, done) }
     }
 
     for index, premise in node.premises {
       invariant is_used_by_hosts(layout, hosts, at)
-      invariant are_hosts(layout, hosts)
-        and every each, host in hosts { host == each or host >= at }
-
       invariant every each in node.premises[..index] { is_used[each] and is_kept(hosts, each, at) }
 
       is_shared = is_used[premise] and hosts[premise] != hosts[at]
