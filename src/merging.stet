@@ -10,6 +10,7 @@ pub fn merge_repeats(layout: [Node]) -> List<Node>? {
   require not layout.is_empty()
 
   var merger = Merger { positions: List<Size>.filled(layout.size, 0) }
+  merger.said_by.reserve(layout.size)
 
   // Facts go first, so that what's given is never derived as well.
   for at, node in layout {

@@ -24,6 +24,7 @@ pub fn check_derived_once(lines: [Line]) -> Bool {
   // These hold the first line of each open block, and a line for each statement. If any line that
   // states it is in force, it's the first of those, which is the last to lapse.
   var starts: List<Size> = [0], stated_at = Map<Str, Size>()
+  stated_at.reserve(lines.size)
   for at, line in lines {
     invariant are_starts(lines, starts, at) and has_statements(lines, stated_at, at)
     invariant every done in 0..at { not is_repeat(lines, done) }
