@@ -34,6 +34,11 @@ test "two blocks that suppose and show the same things are one" {
     == "[ A X(A) :X] K(:X) L(:X) G(K L)"
 }
 
+test "two blocks are one whatever order they suppose things in" {
+  expect arranged("A?; B?; A'?; B'?; X < A B; X' < A' B'; G < A,B:X B',A':X'")
+    == "[ A B X(A B) :X] G(:X :X)"
+}
+
 test "an assumption is kept, even if it's already known" {
   expect arranged("F!; F'?; X < F'; G < F F':X") == "F [ F' X(F') :X] G(F :X)"
 }

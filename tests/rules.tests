@@ -393,3 +393,9 @@ test "each line's citations, depth and standing can be read back from the prose"
     })
   }
 }
+
+test "prose keeps to its width at any depth, unless a row is just one word" (seed: u32) {
+  for made in arguments_of(seed) {
+    expect made.prose(30).lines().all(row => row.size <= 30 or row.words().count() == 1)
+  }
+}
