@@ -14,6 +14,7 @@
 5. A conclusion is derived in a block only if it depends on one of that block's assumptions.
 6. A line has a number exactly when the text refers to it by one, and the numbers count up from 1.
 7. Reasoning that's circular, has a gap or leaves an assumption open is refused, and never shown as an argument.
+8. Every assumption stands at the top of a block, and the goal depends on none of them.
 
 ## Other rules
 - A repeated step id, a repeated rule name or a blank statement is refused as it's added, and changes nothing.

@@ -72,19 +72,27 @@ Steps and rules can be added in any order. **Steps with the same statement count
 
 ## Size
 
-A chain of a million steps, each with a new fact, takes about five seconds to explain and write both ways. But a step has to be repeated in each separate block whose assumption it depends on, so a small derivation can have an exponentially long argument. If you don't trust the input, pass `Options { max_size: 10_000 }`, and `explain` fails once it has laid out more steps and blocks than that.
+A chain of a million steps, each with a new fact, takes a few seconds to explain and write both ways. But some input is much slower. A step has to be repeated in each separate block whose assumption it depends on, so a small derivation can have an exponentially long argument. Repeats can also be contrived so that merging them takes quadratic time.
+
+If you don't trust the input, pass `Options { max_size: 10_000 }`. Then `explain` fails with `too_large` if it would lay out more steps and blocks than that, or if repeating and merging them takes far more work than that size should (NOTES.md has the rule). At that limit, the slowest input that we could contrive took under two seconds. The worst case still grows with the square of the limit, so keep it modest. Limit the input's own size and the length of its statements too, since `max_size` doesn't.
 
 ## What's proved, checked and tested
 
-**Proved,** of calls that return:
-- Folding never hides a starting fact: if the goal's premises led back to a fact before folding, they still do afterward. The layout before folding, and writing the lines afterward, are only tested.
-- A line is numbered exactly when it's cited from anywhere but straight below, or begins or ends a cited block. The numbers count up from 1. Printing them is only tested.
+The proofs and checks are about the `lines` that `explain` returns. None is about the prose or the outline, or shows that `explain` returns at all.
 
-**Checked on every call:** each citation in `lines` points to an earlier line whose assumptions are still in force, or to a whole closed block. The check is proved to let no other citation through, and `explain` panics if it fails. That it never fails is only tested.
+**Proved:**
+- Folding never hides a starting fact, or adds one: the goal's citations lead back to given lines with the same statements, whether or not you ask for folding. That the unfolded argument has the derivation's facts is only tested.
+- A line is numbered exactly when it's cited from anywhere but straight below, or begins or ends a cited block. The numbers count up from 1.
+
+**Checked on every call.** `explain` panics if a check fails, and it's proved that no `Argument` gets past them with one of these rules broken. That they never fail is only tested.
+- Each citation points to an earlier line whose assumptions are still in force, or to a whole closed block. Each assumption stands at the top of a block.
+- No line derives or gives a statement while an earlier line with that statement is in force. Folded steps have no lines, so for them that's only tested, on the unfolded argument.
+- The last line states the goal, outside every block. Its citations reach no assumption, except through the block that makes it.
 
 **Only tested,** on examples and on random derivations:
-- A conclusion is never derived where it's already known.
-- The goal comes last, every step that's shown is used, and without folding, each cites just its own premises.
+- Each line cites just what its step and its folded steps relied on, and only the derivation's facts are given. Supplying a step twice loses no fact.
+- Every step that's shown is used, no block is gone through again while it can be cited, and routine steps are folded wherever they can be.
 - A conclusion is derived in a block only if it depends on one of that block's assumptions.
-- Circular or incomplete reasoning is refused, and sound reasoning is accepted.
-- An outline's citations can be read back from its text. Prose states each line once, and refers to exactly the numbers that it gives.
+- Circular or incomplete reasoning is refused for a true reason, and sound reasoning is accepted.
+- Each line's statement, depth and citations can be read back from the outline and from the prose.
+- `max_size` refuses what's too large, and changes no argument that it accepts. test/large.stet tries it, and the package's speed, at 100,000 steps.
