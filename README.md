@@ -74,7 +74,7 @@ Steps and rules can be added in any order. **Steps with the same statement count
 
 A chain of a million steps, each with a new fact, takes a few seconds to explain and write both ways. But some input is much slower. A step has to be repeated in each separate block whose assumption it depends on, so a small derivation can have an exponentially long argument. Repeats can also be contrived so that merging them takes quadratic time.
 
-If you don't trust the input, pass `Options { max_size: 10_000 }`. Then `explain` fails with `too_large` if it would lay out more steps and blocks than that, or if repeating and merging them takes far more work than that size should (NOTES.md has the rule). At that limit, the slowest input that we could contrive took under two seconds. The worst case still grows with the square of the limit, so keep it modest. Limit the input's own size and the length of its statements too, since `max_size` doesn't.
+If you don't trust the input, pass `Options { max_size: 10_000 }`. Then `explain` fails with `too_large` if it would lay out more steps and blocks than that, or if repeating and merging them takes far more work than that size should (NOTES.md has the rule). At that limit, the slowest of the contrived inputs that we tried took under two seconds. The worst case still grows with the square of the limit, so keep it modest. Limit the input's own size and the length of its statements too, since `max_size` doesn't.
 
 ## What's proved, checked and tested
 
