@@ -153,3 +153,9 @@ test "prose loses no word, however narrow it is" {
 test "prose copes with line breaks, an empty wording and a step with no premises" {
   expect oddly_worded().prose() == "Note that x = x. So ∃y. y = x, by a rule."
 }
+
+test "wrapping keeps the spaces inside a statement" {
+  var derivation = Derivation()
+  derivation.fact("goal", `"a  b" isn't "a b"`)
+  expect explain(derivation, "goal").prose(72) == `We are given that "a  b" isn't "a b".`
+}
