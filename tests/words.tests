@@ -1,0 +1,30 @@
+// Tries the outline and the prose on odd statements and wordings, which the samples don't have.
+
+import argument { Argument, Block, Derivation, explain }
+import random
+
+// Has the words in a fact, an assumption, a wording, and conclusions inside and outside a block.
+fn argument_with(words: Str) -> Argument {
+  var derivation = Derivation()
+  derivation.rule("rule", "r{words}r")
+  derivation.fact("fact", "f{words}f")
+  derivation.assumption("assumed", "a{words}a")
+  derivation.step("shown", "s{words}s", "rule", ["fact", "assumed"])
+  block = Block { assuming: ["assumed"], shows: "shown" }
+  derivation.step("goal", "g{words}g", "rule", blocks: [block])
+  explain(derivation, "goal")
+}
+
+const pieces: List<Text> = ["x", "word", "字", " ", " ", "\t", "\n", "\u{a0}"]
+
+fn unwrapped(paragraph: Str) -> Text {
+  margin = paragraph[..paragraph.skip(0, " ")]
+  expect paragraph.lines().all(row => row.skip(0, " ") == margin.size)
+  margin + paragraph.lines().map(row => row[margin.size..]).join(" ")
+}
+
+test "a width changes nothing in the prose but where its rows end" (seed: u32, width: u8) {
+  var rng = random.new(seed)
+  made = argument_with(List.filled_by(12, _ => copy pieces[rng.below(pieces.size)]).join(""))
+  expect made.prose(width).split_text("\n\n").map(unwrapped).join("\n\n") == made.prose()
+}
