@@ -3,7 +3,6 @@
 // No sentence starts with the caller's words, so they never have to be capitalized.
 
 import unicode
-import unicode/wrapping
 import ./line { Citation, Line }
 import ./numbering { lead_in_start }
 import ./phrases { cited_before, listed, on_one_line, reference }
@@ -33,9 +32,34 @@ pub fn write_prose(lines: [Line], width: Size?) -> Text {
 fn Paragraph.indented(self, width: Size?) -> Text {
   margin = indent.repeat(@depth)
   columns = width else return margin + @text
-  rows =
-    wrapping.at_spaces(@text, F64(columns - margin.size), word => F64(unicode.display_width(word)))
-  rows.map(row => margin + row).join("\n")
+  var rows = List<Text>(), column = 0
+  for word in split_at_lone_spaces(@text) {
+    word_width = unicode.display_width(word)
+    if rows.is_empty() or column + 1 + word_width > columns {
+      rows.push(margin + word)
+      column = margin.size + word_width
+    } else {
+      rows[rows.size - 1].add(" {word}")
+      column += 1 + word_width
+    }
+  }
+
+  rows.join("\n")
+}
+
+// A tab or a run of spaces may matter, as it does in a quoted string, so no row ends at one. That's
+// why this isn't left to unicode/wrapping, which writes each of them as one space.
+fn split_at_lone_spaces(text: Str) -> List<Str> {
+  var words = List<Str>(), start = 0
+  for at in 1..text.size - 1 {
+    if text[at] == ' ' and not text[at - 1].is_space() and not text[at + 1].is_space() {
+      words.push(text[start..at])
+      start = at + 1
+    }
+  }
+
+  words.push(text[start..])
+  words
 }
 
 // This works from the end, since a fact only has its own sentence if no later line takes it in.
