@@ -159,3 +159,10 @@ test "wrapping keeps the spaces inside a statement" {
   derivation.fact("goal", `"a  b" isn't "a b"`)
   expect explain(derivation, "goal").prose(72) == `We are given that "a  b" isn't "a b".`
 }
+
+test "a line separator in a statement doesn't start a row that passes for a fact" {
+  var derivation = Derivation()
+  derivation.rule("rule", "")
+  derivation.step("goal", "F  [given]\u{2028}G", "rule")
+  expect explain(derivation, "goal").outline() == "F  [given] G  [needs no premises]"
+}
