@@ -28,3 +28,20 @@ test "a width changes nothing in the prose but where its rows end" (seed: u32, w
   made = argument_with(List.filled_by(12, _ => copy pieces[rng.below(pieces.size)]).join(""))
   expect made.prose(width).split_text("\n\n").map(unwrapped).join("\n\n") == made.prose()
 }
+
+// This goes by the characters' properties, so that it doesn't share the package's list.
+fn ends_a_row(c: Char) -> Bool { c.is_space() and c.is_unsafe_to_print() and c != '\t' }
+
+test "each kind of line break is written as a space, and every other character as it is" {
+  var words = "", expected = ""
+  for code in 0..0x1_0000 {
+    c = Char.of(u32(code)) else continue
+    words.add("x{c}")
+    expected.add(if ends_a_row(c) { "x " } else { "x{c}" })
+  }
+
+  made = argument_with(words)
+  template = argument_with("%")
+  expect made.outline() == template.outline().replace("%", expected)
+  expect made.prose() == template.prose().replace("%", expected)
+}
