@@ -27,7 +27,7 @@
 - A block is cited by the numbers of its first and last lines.
 - A routine step is still shown if it's the goal, ends a block, has no premises, or is needed by two lines that are shown.
 - An outline says how many steps were folded into a line, and prose doesn't.
-- Line breaks in a statement or a wording are written as spaces. Nothing else is escaped.
+- Line breaks in a statement or a wording are written as spaces, including Unicode's other five (VT, FF, NEL, LS and PS). Nothing else is escaped.
 - Prose is only wrapped at a single space. Tabs and runs of spaces are kept as they are.
 - `max_size` counts steps and blocks before repeats are merged and routine steps are folded. By default there's no limit.
 - If the goal uses more steps and blocks than `max_size`, that's reported ahead of an open assumption.

@@ -1,5 +1,6 @@
 // The bits of English that outlines and prose share.
 
+import unicode
 import ./line { Citation, Line }
 
 // Returns "3" for a line and "3-5" for a block.
@@ -36,9 +37,12 @@ expect listed(["a"]) == "a" and listed(["a", "b", "c"]) == "a, b and c"
 // A line break in the caller's words would escape its block's indentation, and pass for a new line
 // of the argument.
 pub fn on_one_line(text: Str) -> Text {
-  text.split_in(line_breaks).map(part => part.trim()).filter(part => not part.is_empty()).join(" ")
+  parts = unicode.split_where(text, is_line_break).map(part => part.trim())
+  parts.filter(part => not part.is_empty()).join(" ")
 }
 
-const line_breaks = ascii_set("\n\r")
+fn is_line_break(c: Char) -> Bool {
+  c is '\n' | '\u{b}' | '\u{c}' | '\r' | '\u{85}' | '\u{2028}' | '\u{2029}'
+}
 
 expect on_one_line("(or p\r\n    q)\n") == "(or p q)"
