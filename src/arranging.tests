@@ -125,3 +125,9 @@ test "many premises are only refused if they're repeated in many blocks" {
   expect arranged(repeated, Options { max_size: 4_101 }) fails :too_large(4_101)
   expect arranged(repeated, Options { max_size: 5_000 }) succeeds
 }
+
+test "blocks that make an assumption again don't make a short argument too large" {
+  steps = List.filled_by(40, i => "N{i + 1} < N{i} A{i % 2}:N{i}").join("; ")
+  sketch = "A0?; A1?; N0 < A0 A1; {steps}; G < A0,A1:N40"
+  expect arranged(sketch, Options { max_size: 1_000 }) succeeds
+}
