@@ -1,6 +1,7 @@
 // Tries max_size on random derivations, none of which should run out of work before it's too large.
 
 import argument { Options, explain }
+import /src/arranging { unfolded }
 import /src/budget { Budget }
 import /src/layout { lay_out }
 import /src/resolving { resolve }
@@ -17,4 +18,13 @@ test "max_size refuses just what's larger, and changes nothing that fits" (seed:
   expect explain(derivation, goal, Options { max_size: size }).lines
     == explain(derivation, goal).lines
   expect explain(derivation, goal, Options { max_size: size - 1 }) fails :too_large(_)
+}
+
+// So the work of laying out is in proportion to the argument, however its blocks are nested.
+test "if no two steps state the same thing, all that's laid out is in the argument" (seed: u32) {
+  sample = sample_of(seed, :all_different)
+  derivation = sample.derivation()
+  goal = "{sample.goal()}"
+  size = unfolded(derivation, goal, none).size
+  expect explain(derivation, goal, Options { max_size: size }) succeeds
 }
