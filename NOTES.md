@@ -23,6 +23,7 @@
 - Of two derivations of one conclusion, the one that's read first is kept. A fact that the goal uses wins over any derivation of the same statement.
 - Facts are stated outside every block.
 - A block closes assumptions by id, and not by statement. It shows all of them, even unused or known ones. A block that assumes nothing is a plain premise.
+- If a block makes an assumption whose id is already in force where the block is shown, steps cite the outer one, and aren't kept in the inner block for its sake.
 - A block whose conclusion is already known ends with a line that recalls it.
 - A block is cited by the numbers of its first and last lines.
 - A routine step is still shown if it's the goal, ends a block, has no premises, or is needed by two lines that are shown.

@@ -2,7 +2,8 @@
 //
 // A node's home is the innermost block, around the place that needs it, whose assumptions it
 // depends on. So a lemma that two cases share is stated once, before both. A node is only repeated
-// if separate blocks each make an assumption that it depends on.
+// if separate blocks each make an assumption that it depends on. An assumption that's made again
+// while it's in force still counts as the outer block's.
 
 import ./assumptions { Assumptions, left_open, open_assumptions }
 import ./budget { Budget }
@@ -36,7 +37,7 @@ pub fn lay_out(nodes: [Node], edit budget: Budget) -> List<Node> fails Refusal {
 
 const outermost = 0
 
-// The inside of a block, or the whole argument.
+// The inside of a block, or the whole argument, with the assumptions that it brings into force.
 type Scope { parent: Size, assumptions: Assumptions, items: List<Item> = [] }
 type Item = placed(Size) | scope(Size)
 
@@ -48,6 +49,7 @@ type Placer {
   nodes: [Node],
   open: List<Assumptions>,
   tasks: List<Task>,
+  assumed_so_far: Set<Size> = Set(),
   scopes: List<Scope> = [Scope { parent: outermost, assumptions: Assumptions.of([]) }],
   placed: List<Node> = [],                     // These refer to each other, and not to `nodes`.
   placed_at: Map<(Size, Size), Size> = Map(),  // By node and home.
@@ -56,10 +58,14 @@ type Placer {
 fn Placer.home(self, node: Size, needed_in: Size) -> Size {
   open = @open[node]
   if open.nodes().is_empty() { return outermost }
+  @innermost_with(open, needed_in) else panic("the goal leaves no assumption open")
+}
 
-  var scope = needed_in
-  while not @scopes[scope].assumptions.overlaps(open) {
-    if scope == outermost { panic("the goal leaves no assumption open") }
+// Searches outward for a scope that has any of these assumptions.
+fn Placer.innermost_with(self, assumptions: Assumptions, start: Size) -> Size? {
+  var scope = start
+  while not @scopes[scope].assumptions.overlaps(assumptions) {
+    if scope == outermost { return none }
     scope = @scopes[scope].parent
   }
 
@@ -90,9 +96,17 @@ table reading_rank(kind: Kind) -> Int {
 
 fn Placer.open_scope(edit self, parent: Size, assumed: [Size]) -> Size {
   scope = @scopes.size
-  @scopes.push(Scope { parent, assumptions: Assumptions.of(assumed) })
+  assumptions = Assumptions.of(assumed.filter(at => not @is_in_force(at, parent)))
+  @scopes.push(Scope { parent, assumptions })
+  @assumed_so_far.extend(assumed)
   for at in assumed { @place(at, scope, @nodes[at]) }
   scope
+}
+
+fn Placer.is_in_force(self, assumption: Size, scope: Size) -> Bool {
+  // Most assumptions are only made once, and those need no search.
+  @assumed_so_far.has(assumption)
+    and @innermost_with(Assumptions.of([assumption]), scope) is not none
 }
 
 // A block only joins its parent here, so that it follows all that was lifted out of it.

@@ -27,6 +27,10 @@ test "a whole block is lifted out of another, even one that makes the same assum
     == "[ A X(A) :X] L(:X) [ A X(A) Y(X L) :Y] G(:Y)"
 }
 
+test "a step stays with an assumption that's in force, even if an inner block makes it again" {
+  expect laid_out("A?; B?; X < A B; L < A:X; G < A,B:L") == "[ A B X(A B) [ A :X] L(:X) :L] G(:L)"
+}
+
 test "a block keeps all of its assumptions, in the order given" {
   expect laid_out("A?; B?; C?; X < A; G < C,A,B:X") == "[ C A B X(A) :X] G(:X)"
 }
