@@ -131,3 +131,18 @@ test "blocks that make an assumption again don't make a short argument too large
   sketch = "A0?; A1?; N0 < A0 A1; {steps}; G < A0,A1:N40"
   expect arranged(sketch, Options { max_size: 1_000 }) succeeds
 }
+
+// Each step is supplied twice, and each level has a block for both copies of the level inside.
+fn supplied_twice(depth: Int) -> Text {
+  assumed = List.filled_by(depth, i => "A{i}").join(" ")
+  levels = List.filled_by(depth, i => {
+    blocks = "A{i}:N{i} A{i}:N{i}'"
+    "A{i}?; N{i + 1} < {blocks}; N{i + 1}' < {blocks}"
+  })
+
+  "N0 < {assumed}; N0' < {assumed}; {levels.join("; ")}; G < N{depth}"
+}
+
+test "steps that are supplied twice don't make a short argument too large" {
+  expect arranged(supplied_twice(40), Options { max_size: 1_000 }) succeeds
+}
