@@ -5,7 +5,7 @@ import /src/arranging { unfolded }
 import /src/budget { Budget }
 import /src/layout { lay_out }
 import /src/resolving { resolve }
-import ./samples { Shape, sample_of }
+import ./samples { Sample, Shape, sample_of }
 
 test "max_size refuses just what's larger, and changes nothing that fits" (seed: u32) {
   sample = sample_of(seed, each(Shape.all))
@@ -27,4 +27,16 @@ test "if no two steps state the same thing, all that's laid out is in the argume
   goal = "{sample.goal()}"
   size = unfolded(derivation, goal, none).size
   expect explain(derivation, goal, Options { max_size: size }) succeeds
+}
+
+// Counts the steps and blocks that are laid out with reasons, before any are merged.
+fn reasoning_laid_out(sample: Sample) -> Int {
+  nodes = resolve(sample.derivation(), "{sample.goal()}")
+  var unlimited = Budget(nodes, none)
+  lay_out(nodes, edit unlimited).count(node => not node.premises.is_empty())
+}
+
+test "no more reasoning is laid out if steps are supplied twice" (seed: u32) {
+  sample = sample_of(seed, each(Shape.all))
+  expect reasoning_laid_out(sample.doubled(seed)) == reasoning_laid_out(sample)
 }
