@@ -2,8 +2,6 @@
 
 import ./node { Node, block_openers }
 
-type Meaning = statement(Size) | block((List<Size>, Size))
-
 // Returns none if nothing is repeated. The result has to be laid out again, since it still has the
 // nodes that only a repeat used, and others may no longer belong in their blocks.
 pub fn merge_repeats(layout: [Node]) -> List<Node>? {
@@ -45,7 +43,7 @@ type Merger {
   homes: List<Size> = [],  // Each kept node is known until this scope closes.
   scopes: List<Scope> = [Scope { parent: outermost }],
   innermost: Size = outermost,
-  said_by: Map<Meaning, Size> = Map(),
+  said_by: Map<Size, Size> = Map(),  // By statement.
 }
 
 fn Merger.open_scope(edit self) {
@@ -61,7 +59,7 @@ fn Merger.close_scope(edit self) {
 fn Merger.add(edit self, at: Size, original: Node) {
   node = original.moved(@positions)
   if node.kind is :block(_) { @close_scope() }
-  edit first = @said_by.get_or_insert(@meaning(node), @kept.size)
+  edit first = @said_by.get_or_insert(node.statement, @kept.size)
   if first < @kept.size and not @scopes[@homes[first]].is_open { first = @kept.size }
 
   // A block needs its own assumptions, even ones that are already known.
@@ -94,9 +92,4 @@ fn Merger.home(self, node: Node) -> Size {
       scope
     }
   }
-}
-
-fn Merger.meaning(self, node: Node) -> Meaning {
-  :block(assumed) = node.kind else return :statement(node.statement)
-  :block((assumed.map(at => @kept[at].statement).sorted(), node.statement))
 }

@@ -6,7 +6,7 @@
 pub data Node {
   kind: Kind,
   step: Size,  // Its position among the derivation's steps. A block has its conclusion's.
-  statement: Size,  // Two steps have the same number here if they state the same thing.
+  statement: Size,  // Two steps, or two blocks, have the same number if they say the same thing.
   premises: List<Size> = [],  // A block has just one, which is its conclusion.
   folded: List<Size> = [],  // The routine steps that were folded into it.
 }

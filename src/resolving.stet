@@ -56,17 +56,20 @@ fn look_up(derivation: Derivation, step: Str, name: Str) -> Size fails Problem {
   derivation.steps.position(name) else fail :unknown_step(Mention { step, name })
 }
 
+// A block says that one statement follows from others, which go by their numbers.
+type Statement = step(Text) | block((List<Size>, Size))
+
 type Resolver {
   derivation: read Derivation,
   nodes: List<Node> = [],
-  statements: Map<Text, ()> = Map(),
+  statements: Map<Statement, ()> = Map(),
   step_nodes: Map<Text, Size> = Map(),
   block_nodes: Map<(List<Size>, Size), Size> = Map(),  // By assumptions and conclusion.
 }
 
 fn Resolver.add_step(edit self, step: Size) {
   derivation = @derivation
-  statement = @statements.position_or_insert(derivation.steps.value_at(step).statement, ())
+  statement = @statements.position_or_insert(:step(derivation.steps.value_at(step).statement), ())
   node = match derivation.steps.value_at(step).basis {
     :fact => Node { kind: :fact, step, statement }
     :assumption => Node { kind: :assumption, step, statement }
@@ -90,7 +93,10 @@ fn Resolver.add_block(edit self, block: Block) -> Size {
 
   at = @block_nodes.get_or_insert((assumptions.sorted(), conclusion), @nodes.size)
   if at == @nodes.size {
-    @nodes.push(Node { ..@nodes[conclusion], kind: :block(assumptions), premises: [conclusion] })
+    supposed = assumptions.map(assumption => @nodes[assumption].statement).sorted()
+    statement = @statements.position_or_insert(:block((supposed, @nodes[conclusion].statement)), ())
+    step = @nodes[conclusion].step
+    @nodes.push(Node { kind: :block(assumptions), step, statement, premises: [conclusion] })
   }
 
   at
