@@ -30,5 +30,5 @@
 - An outline says how many steps were folded into a line, and prose doesn't.
 - Line breaks in a statement or a wording are written as spaces, including Unicode's other five (VT, FF, NEL, LS and PS). Nothing else is escaped.
 - Prose is only wrapped at a single space. Tabs and runs of spaces are kept as they are.
-- `max_size` counts steps and blocks before repeats are merged and routine steps are folded. By default there's no limit.
+- `max_size` counts steps and blocks before repeats are merged and routine steps are folded. A repeat of what's already known counts as one, without its reasons. By default there's no limit.
 - If the goal uses more steps and blocks than `max_size`, that's reported ahead of an open assumption.

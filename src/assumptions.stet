@@ -34,7 +34,7 @@ pub fn open_assumptions(nodes: [Node]) -> List<Assumptions> {
   for at, node in nodes {
     open.push(match node.kind {
       :assumption => Assumptions.of([leaders[at]])
-      :fact | :inference | :routine => union(node.premises.map(premise => open[premise]))
+      :fact | :inference | :routine | :repeat => union(node.premises.map(premise => open[premise]))
       :block(assumed) => {
         closed = Assumptions.of(assumed)
         Assumptions.of(open[node.premises[0]].nodes().filter(each => not closed.has(each)))

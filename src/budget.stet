@@ -16,8 +16,8 @@ pub type Budget { max_size: Size?, work_left: Int }
 pub fn Budget.new(nodes: [Node], max_size: Size?) -> Budget fails Refusal {
   limit = max_size else return Budget { max_size, work_left: 0 }
 
-  // Each node will be laid out at least once. This doesn't wait for that, since their assumptions
-  // are worked out first, which can take quadratic memory.
+  // This doesn't wait for the nodes to be laid out, since their assumptions are worked out first,
+  // which can take quadratic memory.
   if nodes.size > limit { fail :too_large(limit) }
   Budget { max_size, work_left: spare_factor * (limit + nodes.sum(node => node.premises.size)) }
 }

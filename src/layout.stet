@@ -12,7 +12,8 @@ import ./node { Kind, Node, reordered }
 pub type Refusal = open_assumption(Size) | too_large(Size)
 
 // Returns the nodes that the goal uses, in reading order. A block is laid out as its assumptions,
-// then what's inside it, and last its own node, which closes it.
+// then what's inside it, and last its own node, which closes it. A node that says what's already
+// known is laid out as a `:repeat`, for merging to remove.
 pub fn lay_out(nodes: [Node], edit budget: Budget) -> List<Node> fails Refusal {
   require not nodes.is_empty()
 
@@ -21,7 +22,13 @@ pub fn lay_out(nodes: [Node], edit budget: Budget) -> List<Node> fails Refusal {
   if left_open(nodes, open) is some(at) { fail :open_assumption(nodes[at].step) }
 
   // A stack of tasks stands in for recursion, since a solver's chains can be very long.
-  var placer = Placer { nodes, open, tasks: [:visit(Visit { node: goal, scope: outermost })] }
+  var placer = Placer {
+    nodes,
+    open,
+    statements: statements_of(nodes),
+    tasks: [:visit(Visit { node: goal, scope: outermost })],
+  }
+
   while placer.tasks.pop() is some(task) {
     start = placer.placed.size
     match task {
@@ -38,16 +45,32 @@ pub fn lay_out(nodes: [Node], edit budget: Budget) -> List<Node> fails Refusal {
 const outermost = 0
 
 // The inside of a block, or the whole argument, with the assumptions that it brings into force.
-type Scope { parent: Size, assumptions: Assumptions, items: List<Item> = [] }
+type Scope { parent: Size, assumptions: Assumptions, items: List<Item> = [], is_open: Bool = true }
 type Item = placed(Size) | scope(Size)
 
 type Task = visit(Visit) | finish(Finish)
 type Visit { node: Size, scope: Size }
 type Finish { node: Size, home: Size, premise_scope: Size }
 
+type Statement {
+  fact: Size? = none,      // A node that gives it.
+  homes: List<Size> = [],  // The scopes where it became known, latest last.
+}
+
+fn statements_of(nodes: [Node]) -> List<Statement> {
+  var statements = List<Statement>()
+  for at, node in reverse nodes {
+    statements.grow_to(node.statement + 1, Statement {})
+    if node.kind is :fact { statements[node.statement].fact = at }
+  }
+
+  statements
+}
+
 type Placer {
   nodes: [Node],
   open: List<Assumptions>,
+  statements: List<Statement>,
   tasks: List<Task>,
   assumed_so_far: Set<Size> = Set(),
   scopes: List<Scope> = [Scope { parent: outermost, assumptions: Assumptions.of([]) }],
@@ -72,6 +95,18 @@ fn Placer.innermost_with(self, assumptions: Assumptions, start: Size) -> Size? {
   scope
 }
 
+// Says whether a statement has been placed in this scope or one around it. Only its latest open
+// home can be, since an earlier one was out of reach from there, and stays so while that's open.
+fn Placer.is_known(edit self, statement: Size, needed_in: Size) -> Bool {
+  edit homes = @statements[statement].homes
+  while homes.last() is some(home) and not @scopes[home].is_open { _ = homes.pop() }
+  latest = homes.last() else return false
+
+  var scope = needed_in
+  while scope > latest { scope = @scopes[scope].parent }
+  scope == latest
+}
+
 // Plans to place a node after its premises, unless it's already in its home.
 fn Placer.visit(edit self, visit: Visit) {
   home = @home(visit.node, visit.scope)
@@ -79,6 +114,20 @@ fn Placer.visit(edit self, visit: Visit) {
 
   nodes = @nodes
   node = nodes[visit.node]
+
+  // The reasons for what's known or given would be dropped, and can be exponentially long.
+  if node.kind is not :fact {
+    if @is_known(node.statement, home) {
+      @place(visit.node, home, Node { kind: :repeat, step: node.step, statement: node.statement })
+      return
+    }
+
+    if @statements[node.statement].fact is some(fact) {
+      @tasks.append([:visit(visit), :visit(Visit { node: fact, scope: outermost })])
+      return
+    }
+  }
+
   premise_scope = if node.kind is :block(assumed) { @open_scope(home, assumed) } else { home }
   @tasks.push(:finish(Finish { node: visit.node, home, premise_scope }))
   for premise in reverse node.premises.sorted_by(at => reading_rank(nodes[at].kind)) {
@@ -89,9 +138,10 @@ fn Placer.visit(edit self, visit: Visit) {
 // Facts are stated late, to be beside the conclusion that uses them. But blocks come later still,
 // so that the reader knows what the cases are before going through them.
 table reading_rank(kind: Kind) -> Int {
-  :assumption or :inference or :routine => 0
-  :fact                                 => 1
-  :block(_)                             => 2
+  :assumption or :repeat => 0
+  :inference or :routine => 0
+  :fact                  => 1
+  :block(_)              => 2
 }
 
 fn Placer.open_scope(edit self, parent: Size, assumed: [Size]) -> Size {
@@ -116,6 +166,7 @@ fn Placer.finish(edit self, finish: Finish) {
   node.premises = node.premises.map(at => @placed_at[(at, @home(at, scope))])
   if node.kind is :block(assumed) {
     node.kind = :block(assumed.map(at => @placed_at[(at, scope)]))
+    @scopes[scope].is_open = false
     @scopes[finish.home].items.push(:scope(scope))
   }
 
@@ -123,6 +174,7 @@ fn Placer.finish(edit self, finish: Finish) {
 }
 
 fn Placer.place(edit self, original: Size, home: Size, take node: Node) {
+  if not @is_known(node.statement, home) { @statements[node.statement].homes.push(home) }
   @placed_at[(original, home)] = @placed.size
   @scopes[home].items.push(:placed(@placed.size))
   @placed.push(node)

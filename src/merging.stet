@@ -81,6 +81,7 @@ fn Merger.keep(edit self, take node: Node) {
 // merge frees from its block would take another round to be known in the next.
 fn Merger.home(self, node: Node) -> Size {
   match node.kind {
+    :repeat => panic("a repeat is already known, so it isn't kept")
     :assumption => @innermost
     :fact | :inference | :routine => node.premises.map(at => @homes[at]).max() else outermost
     :block(assumed) => {

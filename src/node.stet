@@ -11,8 +11,13 @@ pub data Node {
   folded: List<Size> = [],  // The routine steps that were folded into it.
 }
 
-// A block holds its assumptions, of which there's at least one.
-pub type Kind = fact | assumption | inference | routine | block(List<Size>)
+pub type Kind =
+  | fact
+  | assumption
+  | inference
+  | routine
+  | block(List<Size>)  // This holds its assumptions, of which there's at least one.
+  | repeat             // This was laid out without its reasons, since merging will replace it.
 
 // Premises come before their conclusions, and a fact has none.
 pub spec fn is_well_founded(nodes: [Node]) -> Bool {

@@ -42,7 +42,7 @@ pub fn sketch_of(derivation: Derivation, layout: [Node]) -> Text {
   var words = copy names
   for at, node in layout {
     match node.kind {
-      :fact | :assumption => {}
+      :fact | :assumption | :repeat => {}
       :inference | :routine => words[at].add("({node.premises.map(each => names[each]).join(" ")})")
       :block(assumed) => {
         words[assumed[0]].insert(0, "[ ")

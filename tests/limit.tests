@@ -13,7 +13,7 @@ test "max_size refuses just what's larger, and changes nothing that fits" (seed:
   goal = "{sample.goal()}"
   nodes = resolve(derivation, goal)
   var unlimited = Budget(nodes, none)
-  size = lay_out(nodes, edit unlimited).size
+  size = max(nodes.size, lay_out(nodes, edit unlimited).size)
 
   expect explain(derivation, goal, Options { max_size: size }).lines
     == explain(derivation, goal).lines

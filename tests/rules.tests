@@ -81,6 +81,13 @@ test "nothing is derived or given where it's already known" (seed: u32) {
   }
 }
 
+test "what any of the goal's facts gives is never derived" (seed: u32) {
+  sample = sample_of(seed, each(Shape.all))
+  given = sample.used_facts().map(at => copy sample.steps[at].statement)
+  lines = explained(sample, false).lines
+  expect not lines.any(line => line.role is :derived(_) and given.has(line.statement))
+}
+
 test "folding leaves each line resting on the same facts, and accounts for each step" (seed: u32) {
   for shape in Shape.all {
     sample = sample_of(seed, shape)
