@@ -25,6 +25,7 @@ fn main() {
   check_refused("doubling blocks", doubling(60), size)
   check_refused("a backward cascade", backward_cascade(size / 10), size)
   check_refused("separate assumptions", separate_assumptions(size / 4), size / 10)
+  check_refused("deep and dense", deep_and_dense(3_000, 400, 1), 10_000)
 }
 
 fn check(name: Str, derivation: Derivation, line_count: Int) {
@@ -176,19 +177,37 @@ fn repeated_premise(block_count: Int, mentions: Int) -> Derivation {
 }
 
 // Has a step n0 that uses every assumption.
-fn with_assumptions(count: Int) -> Derivation {
+fn with_assumptions(count: Int, also_using: List<Text> = []) -> Derivation {
   var derivation = started()
   for i in 0..count { derivation.assumption("a{i}", "A{i}") }
-  derivation.step("n0", "N0", "plain", List.filled_by(count, i => "a{i}"))
+  derivation.step("n0", "N0", "plain", also_using + List.filled_by(count, i => "a{i}"))
   derivation.step("goal", "G", "plain", ["n{count}"])
   derivation
 }
 
-fn nested(depth: Int) -> Derivation {
-  var derivation = with_assumptions(depth)
+fn nested(depth: Int, also_using: List<Text> = []) -> Derivation {
+  var derivation = with_assumptions(depth, also_using)
   for i in 0..depth {
     block = Block { assuming: ["a{i}"], shows: "n{i}" }
     derivation.step("n{i + 1}", "N{i + 1}", "plain", blocks: [block])
+  }
+
+  derivation
+}
+
+// In the innermost block, each of `count` steps uses `count` lemmas. Each lemma depends on the odd
+// or the even ones among the outermost assumptions, `used` of them in all.
+fn deep_and_dense(depth: Int, count: Int, used: Int) -> Derivation {
+  var derivation = nested(depth, List.filled_by(count, i => "x{i}"))
+  for half in 0..2 {
+    assumptions = List.filled_by(used, i => "a{depth - 1 - 2 * i - half}")
+    derivation.step("h{half}", "H{half}", "plain", assumptions)
+  }
+
+  lemmas = List.filled_by(count, i => "l{i}")
+  for i in 0..count {
+    derivation.step("l{i}", "L{i}", "plain", ["h{i % 2}"])
+    derivation.step("x{i}", "X{i}", "plain", lemmas + ["a0"])
   }
 
   derivation
