@@ -25,7 +25,17 @@ fn main() {
   check_refused("doubling blocks", doubling(60), size)
   check_refused("a backward cascade", backward_cascade(size / 10), size)
   check_refused("separate assumptions", separate_assumptions(size / 4), size / 10)
-  check_refused("deep and dense", deep_and_dense(3_000, 400, 1), 10_000)
+
+  // A premise is slow if it depends on many assumptions, or is used many blocks inside them. Only
+  // having a great many such premises is refused.
+  for used in [1, 500, 1_000, 1_500] {
+    name = "deep steps with {used} in use"
+    check_refused("dense, {name}", deep_and_dense(3_000, 400, used), 10_000)
+    check_accepted("sparse, {name}", deep_and_dense(3_000, 40, used), 10_000)
+  }
+
+  check_accepted("dense, shallow steps", deep_and_dense(50, 1_000, 10), 10_000)
+  check_accepted("fewer separate assumptions", separate_assumptions(3_000), 10_000)
 }
 
 fn check(name: Str, derivation: Derivation, line_count: Int) {
@@ -34,6 +44,12 @@ fn check(name: Str, derivation: Derivation, line_count: Int) {
   bytes = made.outline().size + made.prose(80).size
   report(name, "{made.lines.size} lines, {bytes} bytes", Clock.monotonic() - start)
   if made.lines.size != line_count { panic("the argument has the wrong number of lines") }
+}
+
+fn check_accepted(name: Str, derivation: Derivation, max_size: Size) {
+  start = Clock.monotonic()
+  _ = explain(derivation, "goal", Options { max_size })
+  report(name, "accepted", Clock.monotonic() - start)
 }
 
 fn check_refused(name: Str, derivation: Derivation, max_size: Size) {
