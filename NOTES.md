@@ -4,7 +4,7 @@
 - **When are two steps the same conclusion?** SPEC.md doesn't say. Here it's when their statements are the same text, whatever their ids, since solvers often print a shared lemma once for each use. So one text must not mean two things.
 - **Which facts does a result depend on, if a conclusion has two different derivations?** Here it's those of the derivation that's shown. The other one is unused, and is dropped with any facts that only it needed.
 - **What does "cited again" mean?** Here it's cited from anywhere but straight below. A conclusion needs no number to use the line above it, or the facts that are stated just for it and the line above those.
-- **Should `max_size` refuse a sound derivation that fits, but is slow to lay out?** Here it does, as `too_large`, since otherwise it wouldn't protect against untrusted input. All the rounds of merging together may lay out 16 times as many steps, blocks and premises as `max_size` plus the premises that the goal's reasoning has. No random derivation in the tests is refused for that.
+- **Should `max_size` refuse a sound derivation that fits, but is slow to lay out?** Here it does, as `too_large`, since otherwise it wouldn't protect against untrusted input. All the rounds of merging together may lay out 16 times as many steps, blocks and premises as `max_size` plus the premises that the goal's reasoning has. They may look up assumptions 16 times as often as that, plus half the square of `max_size`. No random derivation in the tests is refused for that.
 
 ## Rules that must always hold
 1. Every citation points to an earlier line whose assumptions are still in force, or to a whole closed block.

@@ -166,3 +166,10 @@ test "a line separator in a statement doesn't start a row that passes for a fact
   derivation.step("goal", "F  [given]\u{2028}G", "rule")
   expect explain(derivation, "goal").outline() == "F  [given] G  [needs no premises]"
 }
+
+test "the largest limit and width change nothing" {
+  sketch = "F!; A?; X < A F; G < A:X"
+  largest: Size = 1 << 56
+  expect explained(sketch, Options { max_size: largest }).prose(largest)
+    == explained(sketch).prose()
+}

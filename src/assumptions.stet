@@ -1,5 +1,7 @@
 // Works out which assumptions each node depends on.
 
+import ./budget { Budget }
+import ./layout { Refusal }
 import ./node { Node }
 
 // A set of assumptions, by their nodes. Most nodes depend on just what one of their premises does,
@@ -28,13 +30,17 @@ pub fn Assumptions.overlaps(self, other: Assumptions) -> Bool {
 
 // Returns, for each node, the assumptions that it relies on outside any block that assumes them.
 // Each is represented by its leader.
-pub fn open_assumptions(nodes: [Node]) -> List<Assumptions> {
+pub fn open_assumptions(nodes: [Node], edit budget: Budget) -> List<Assumptions> fails Refusal {
   leaders = find_leaders(nodes)
-  var open = List<Assumptions>()
+  var open = List<Assumptions>(), last_user = List<Size?>.filled(nodes.size, none)
   for at, node in nodes {
+    budget.spend_lookups(node.premises.sum(premise => open[premise].nodes().size))
     open.push(match node.kind {
       :assumption => Assumptions.of([leaders[at]])
-      :fact | :inference | :routine | :repeat => union(node.premises.map(premise => open[premise]))
+      :fact | :inference | :routine | :repeat => {
+        sets = node.premises.map(premise => open[premise])
+        union(sets, assumption => replace(edit last_user[assumption], at) != at)
+      }
       :block(assumed) => {
         closed = Assumptions.of(assumed)
         Assumptions.of(open[node.premises[0]].nodes().filter(each => not closed.has(each)))
@@ -73,9 +79,11 @@ pub fn left_open(nodes: [Node], open: [Assumptions]) -> Size? {
   at
 }
 
-fn union(take sets: List<Assumptions>) -> Assumptions {
+// `is_new` is true the first time that it's asked about an assumption. Many sets may have the same
+// ones, and gathering them all would take a lot of memory.
+fn union(take sets: List<Assumptions>, is_new: fn(Size) -> Bool) -> Assumptions {
   at = sets.find_max_by(set => set.nodes().size) else return Assumptions.of([])
   largest = sets.swap_remove(at)
-  missing = sets.flat_map(set => set.nodes().filter(node => not largest.has(node)))
+  missing = sets.flat_map(set => set.nodes().filter(node => is_new(node) and not largest.has(node)))
   if missing.is_empty() { largest } else { Assumptions.of(largest.nodes() + missing) }
 }

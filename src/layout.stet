@@ -18,7 +18,7 @@ pub fn lay_out(nodes: [Node], edit budget: Budget) -> List<Node> fails Refusal {
   require not nodes.is_empty()
 
   goal = nodes.size - 1
-  open = open_assumptions(nodes)
+  open = open_assumptions(nodes, edit budget)
   if left_open(nodes, open) is some(at) { fail :open_assumption(nodes[at].step) }
 
   // A stack of tasks stands in for recursion, since a solver's chains can be very long.
@@ -37,6 +37,7 @@ pub fn lay_out(nodes: [Node], edit budget: Budget) -> List<Node> fails Refusal {
     }
 
     for node in placer.placed[start..] { budget.spend(node, placer.placed.size) }
+    budget.spend_lookups(replace(edit placer.lookups, 0))
   }
 
   reordered(placer.placed, reading_order(placer.scopes))
@@ -76,23 +77,25 @@ type Placer {
   scopes: List<Scope> = [Scope { parent: outermost, assumptions: Assumptions.of([]) }],
   placed: List<Node> = [],                     // These refer to each other, and not to `nodes`.
   placed_at: Map<(Size, Size), Size> = Map(),  // By node and home.
+  lookups: Int = 0,                            // Those that the budget hasn't been charged for yet.
 }
 
-fn Placer.home(self, node: Size, needed_in: Size) -> Size {
+fn Placer.home(edit self, node: Size, needed_in: Size) -> Size {
   open = @open[node]
   if open.nodes().is_empty() { return outermost }
   @innermost_with(open, needed_in) else panic("the goal leaves no assumption open")
 }
 
 // Searches outward for a scope that has any of these assumptions.
-fn Placer.innermost_with(self, assumptions: Assumptions, start: Size) -> Size? {
+fn Placer.innermost_with(edit self, assumptions: Assumptions, start: Size) -> Size? {
   var scope = start
-  while not @scopes[scope].assumptions.overlaps(assumptions) {
+  loop {
+    made = @scopes[scope].assumptions
+    @lookups += max(1, min(made.nodes().size, assumptions.nodes().size))
+    if made.overlaps(assumptions) { return scope }
     if scope == outermost { return none }
     scope = @scopes[scope].parent
   }
-
-  scope
 }
 
 // Says whether a statement has been placed in this scope or one around it. Only its latest open
@@ -153,7 +156,7 @@ fn Placer.open_scope(edit self, parent: Size, assumed: [Size]) -> Size {
   scope
 }
 
-fn Placer.is_in_force(self, assumption: Size, scope: Size) -> Bool {
+fn Placer.is_in_force(edit self, assumption: Size, scope: Size) -> Bool {
   // Most assumptions are only made once, and those need no search.
   @assumed_so_far.has(assumption)
     and @innermost_with(Assumptions.of([assumption]), scope) is not none

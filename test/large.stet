@@ -35,7 +35,7 @@ fn main() {
   }
 
   check_accepted("dense, shallow steps", deep_and_dense(50, 1_000, 10), 10_000)
-  check_accepted("fewer separate assumptions", separate_assumptions(3_000), 10_000)
+  check_accepted("fewer separate assumptions", separate_assumptions(2_499), 10_000)
 }
 
 fn check(name: Str, derivation: Derivation, line_count: Int) {
