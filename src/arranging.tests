@@ -21,6 +21,10 @@ test "what's given isn't derived as well" {
   expect arranged("E!; F!; F' < E; X < F'; G < X F") == "F X(F) G(X F)"
 }
 
+test "a fact wins, even if only a dropped derivation used it" {
+  expect arranged("E!; F!; F' < E; L < F'; L' < F; G < L L'") == "F L(F) G(L L)"
+}
+
 test "what one case concluded isn't used in another" {
   expect arranged("A?; B?; X < A; X' < B; G < A:X B:X'") == "[ A X(A) :X] [ B X'(B) :X'] G(:X :X')"
 }

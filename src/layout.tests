@@ -31,6 +31,17 @@ test "a step stays with an assumption that's in force, even if an inner block ma
   expect laid_out("A?; B?; X < A B; L < A:X; G < A,B:L") == "[ A B X(A B) [ A :X] L(:X) :L] G(:L)"
 }
 
+test "what's known from around a block, or given anywhere, is laid out without its reasons" {
+  expect laid_out("A?; B?; X < A; Y < B; X' < Y A; L < X B:X'; G < A:L")
+    == "[ A X(A) [ B X' :X'] L(X :X') :L] G(:L)"
+  expect laid_out("E!; F!; F' < E; X < F'; G < X F") == "F F' X(F') G(X F)"
+}
+
+test "a statement isn't known in a block that's lifted above it, but still is afterward" {
+  expect laid_out("A?; B?; X < A; X' < B; K < B:X'; X'' < A; L < X K X''; G < A:L")
+    == "[ B X'(B) :X'] K(:X') [ A X(A) X'' L(X K X'') :L] G(:L)"
+}
+
 test "a block keeps all of its assumptions, in the order given" {
   expect laid_out("A?; B?; C?; X < A; G < C,A,B:X") == "[ C A B X(A) :X] G(:X)"
 }
