@@ -66,15 +66,15 @@ demo/main.stet is a larger example: a version conflict, with two cases that shar
 | `prose(width)`, `outline()` | Write the argument in English. Without a width, prose isn't wrapped. |
 | `lines` | Holds the argument as data (src/line.stet), for writing HTML or another language yourself. |
 
-Steps and rules can be added in any order. **Steps with the same statement count as the same conclusion,** so don't use one text for two things. The package takes your word that each step follows from its premises.
+Steps and rules can be added in any order. **Steps with the same statement count as the same conclusion,** so don't use one text for two things. They have to match exactly, even in their spaces and line breaks. The package takes your word that each step follows from its premises.
 
 `Options { should_fold: false }` shows the routine steps too.
 
 ## Size
 
-A chain of a million steps, each with a new fact, takes a few seconds to explain and write both ways. But some input is much slower. A step has to be repeated in each separate block whose assumption it depends on, so a small derivation can have an exponentially long argument. Repeats can also be contrived so that merging them takes quadratic time.
+A chain of a million steps, each with a new fact, takes a few seconds to explain and write both ways. But some input is much slower. A step has to be repeated in each separate block whose assumption it depends on, so a small derivation can have an exponentially long argument. Blocks that are nested thousands deep can take quadratic memory: 1.4 GB at a depth of 10,000. And where one statement has different derivations, merging them can be contrived to take quadratic or even exponential time, though the argument is short.
 
-If you don't trust the input, pass `Options { max_size: 10_000 }`. Then `explain` fails with `too_large` if it would lay out more steps and blocks than that, or if repeating and merging them takes far more work than that size should (NOTES.md has the rule). At that limit, the slowest of the contrived inputs that we tried took under two seconds. The worst case still grows with the square of the limit, so keep it modest. Limit the input's own size and the length of its statements too, since `max_size` doesn't.
+If you don't trust the input, pass `Options { max_size: 10_000 }`. Then `explain` fails with `too_large` if it would lay out more steps and blocks than that, or if nesting, repeating and merging them takes far more work than that size should (NOTES.md has the rule). At that limit, the contrived inputs that we tried took under two seconds, or five with four million premises. The worst case still grows with the square of the limit, so keep it modest. Limit the input's own size and the length of its statements too, since `max_size` doesn't, and each line has its own copy of its statement.
 
 ## What's proved, checked and tested
 
@@ -82,7 +82,7 @@ The proofs and checks are about the `lines` that `explain` returns. None is abou
 
 **Proved:**
 - Folding never hides a starting fact, or adds one: the goal's citations lead back to given lines with the same statements, whether or not you ask for folding. That the unfolded argument has the derivation's facts is only tested.
-- A line is numbered exactly when it's cited from anywhere but straight below, or begins or ends a cited block. The numbers count up from 1.
+- A line is numbered exactly when it's cited from anywhere but straight below, or begins or ends a cited block. A line still counts as straight below if all that's in between is facts that it cites too. The numbers count up from 1.
 
 **Checked on every call.** `explain` panics if a check fails, and it's proved that no `Argument` gets past them with one of these rules broken. That they never fail is only tested.
 - Each citation points to an earlier line whose assumptions are still in force, or to a whole closed block. Each assumption stands at the top of a block.
@@ -90,9 +90,10 @@ The proofs and checks are about the `lines` that `explain` returns. None is abou
 - The last line states the goal, outside every block. Its citations reach no assumption, except through the block that makes it.
 
 **Only tested,** on examples and on random derivations:
-- Each line cites just what its step and its folded steps relied on, and only the derivation's facts are given. Supplying a step twice loses no fact.
+- Each line cites just what its step and its folded steps relied on, and only the derivation's facts are given. Supplying a step twice loses no fact. A step with no premises is never folded, and a recalled line says what the line that it cites does.
 - Every step that's shown is used, no block is gone through again while it can be cited, and routine steps are folded wherever they can be.
 - A conclusion is derived in a block only if it depends on one of that block's assumptions.
 - Circular or incomplete reasoning is refused for a true reason, and sound reasoning is accepted.
-- Each line's statement, depth and citations can be read back from the outline and from the prose.
+- Each line's statement, depth and citations can be read back from the outline and from the prose. Each line break in your words is written as a space, and wrapping changes only where rows end.
+- If no two steps state the same thing, nothing is laid out only to be dropped. Supplying steps twice lays out no more reasoning.
 - `max_size` refuses what's too large, and changes no argument that it accepts. test/large.stet tries it, and the package's speed, at 100,000 steps.
