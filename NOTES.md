@@ -1,11 +1,7 @@
 # Notes
 
 ## Open questions
-- **When are two steps the same conclusion?** SPEC.md doesn't say. Here it's when their statements are the same text, whatever their ids, since solvers often print a shared lemma once for each use. So one text must not mean two things. Two texts that differ only in their line breaks, or in spaces at the ends of their lines, are different conclusions, though they're printed alike and so seem to be derived twice. Comparing them as they're printed would mend that, but would confuse statements whose layout matters.
-- **Are two separate blocks that make the same assumption one scope?** Here they aren't, so each derives what it needs from that assumption. Sharing it would need a block with two conclusions.
-- **Which facts does a result depend on, if a conclusion has two different derivations?** Here it's those of the derivation that's shown. The other one is unused, and is dropped with any facts that only it needed.
-- **What does "cited again" mean?** Here it's cited from anywhere but straight below. A conclusion needs no number to use the line above it, or the facts that it cites from straight above and the line above those.
-- **Should `max_size` refuse a sound derivation that fits, but is slow to lay out?** Here it does, as `too_large`, since otherwise it wouldn't protect against untrusted input. All the rounds of merging together may lay out 16 times as many steps, blocks and premises as `max_size` plus the premises that the goal's reasoning has. They may look up assumptions 16 times as often as that, plus half the square of `max_size`. No random derivation in the tests is refused for that.
+- **Under `max_citations`, does "folding it" mean that step alone?** Here it does. So a step can stay shown though it would fit if a step that it shares with its line were folded at the same time. Looking for such groups would mean a search from every shown step.
 
 ## Rules that must always hold
 1. Every citation points to an earlier line whose assumptions are still in force, or to a whole closed block.
@@ -16,13 +12,20 @@
 6. A line has a number exactly when the text refers to it by one, and the numbers count up from 1.
 7. Reasoning that's circular, has a gap or leaves an assumption open is refused, and never shown as an argument.
 8. Every assumption stands at the top of a block, and the goal depends on none of them.
+9. No line with a step folded into it cites more than my `max_citations`.
+10. With any mix of options, the goal leads back to the same starting facts, and all of these rules hold.
+11. `max_citations`, `facts_in_place` and `remind_beyond` are off by default, and change no answer while they're off.
 
 ## Other rules
+- Only exactly equal statements are one conclusion. Two that differ just in their line breaks are two, though they're printed alike.
+- Separate blocks are separate scopes, even if they make the same assumption, so each derives what it needs from it.
+- If a conclusion has two derivations, its facts are those of the one that's shown. The other is dropped, with any facts that only it needed.
+- "Cited again" means cited from anywhere but straight below. A conclusion needs no number to use the line above it, or the facts that it cites from straight above and the line above those.
 - A repeated step id, a repeated rule name or a blank statement is refused as it's added, and changes nothing.
 - Steps that the goal doesn't use aren't checked for unknown names, circles or open assumptions.
 - A step's derived premises are shown first, then its facts, and then its blocks, each in the order given.
 - Of two derivations of one conclusion, the one that's read first is kept. The reasons for what's already known or given aren't read. A fact that the goal uses wins over any derivation of the same statement.
-- Facts are stated outside every block.
+- Without `facts_in_place`, facts are stated outside every block.
 - A block closes assumptions by id, and not by statement. It shows all of them, even unused or known ones. A block that assumes nothing is a plain premise.
 - If a block makes an assumption whose id is already in force where the block is shown, steps cite the outer one, and aren't kept in the inner block for its sake.
 - A block whose conclusion is already known ends with a line that recalls it.
@@ -31,5 +34,26 @@
 - An outline says how many steps were folded into a line, and prose doesn't.
 - Line breaks in a statement or a wording are written as spaces, including Unicode's other five (VT, FF, NEL, LS and PS). Nothing else is escaped.
 - Prose is only wrapped at a single space. Tabs and runs of spaces are kept as they are.
-- `max_size` counts steps and blocks before repeats are merged and routine steps are folded. A repeat of what's already known counts as one, without its reasons. By default there's no limit.
+- `max_size` counts steps and blocks before repeats are merged and routine steps are folded. A repeat of what's already known counts as one, without its reasons. It has no default, and doesn't count text.
 - If the goal uses more steps and blocks than `max_size`, that's reported ahead of an open assumption.
+- `max_size` may refuse sound input that fits but is tangled, as `too_large`. All the rounds of merging together may lay out 16 times as many steps, blocks and premises as `max_size` plus the premises that the goal's reasoning has. They may look up assumptions 16 times as often as that, plus half the square of `max_size`.
+- `max_size` accepts and refuses the same input whatever the other options are, so it doesn't count a fact that's given again.
+
+### `max_citations`
+- A line's citations are the different lines and blocks that it cites, numbered or not. A block counts as one.
+- A step with too many premises of its own is never refused. Its line may go over, with nothing folded in.
+- A limit of 0 folds nothing, though facts still move down to their lines as they do whenever folding is on. With folding off, the limit has no effect.
+- A line that's within the limit when it's fully folded stays fully folded.
+- The limit adds one reason to show a routine step: folding it would leave the one line that needs it over the limit.
+- Where branches share no step or fact, as much as fits is folded, from the earliest step onward. If a step's routine premises don't all fit, the one with most citations is shown first, until the rest fit. On a tie, it's the one that comes earlier in the argument.
+
+### `facts_in_place`
+- A fact is given straight above the first line that cites it, at that line's depth. Several come in the order of the line's premises, those of its earliest folded step first.
+- While that given line is in force, later lines cite it. Once its block closes, the fact is given again where it's next needed.
+- A block whose conclusion is a fact that isn't in force ends with the given line, without a recall.
+- Ahead of those rules, if an assumption in force has the fact's statement, the fact is given just before the outermost block that makes such an assumption, unless it's already in force there. Several come in the order that they're needed. Lines that need the fact cite it, and not the assumption.
+- Which conclusions are shown, their order and their depth are the same as without it.
+
+### `remind_beyond`
+- Where prose cites a single line by number, and that line is more than this many lines above the citing one, it repeats the statement, as in "(2: C is not in slot 2)". That counts the argument's lines, and not printed rows.
+- The repeated words are written and wrapped like any statement. Citations of blocks, recalls, the outline and `lines` are the same as without it.
