@@ -26,7 +26,7 @@ pub type Citation = line.Citation
 pub type Span = line.Span
 
 // The last line states the goal.
-pub type Argument { pub readonly lines: List<Line> }
+pub type Argument { pub readonly lines: List<Line>, pub readonly remind_beyond: Size? }
   claim is_well_cited(@lines)
   claim is_derived_once(@lines)
   claim is_well_numbered(@lines)
@@ -60,7 +60,7 @@ pub fn explain(derivation: Derivation, goal: Str, options: Options = Options {})
   if not check_derived_once(lines) { panic("merging leaves no repeat") }
   if not ends_with_goal(lines, derivation, goal) { panic("the layout ends with the goal") }
   proof outer_line_is_unconditional(lines, lines.size - 1)
-  Argument { lines }
+  Argument { lines, remind_beyond: options.remind_beyond }
 }
 
 // Whatever fact a reader can trace the goal back to with every step shown, they can with folding.
@@ -76,4 +76,6 @@ pub fn Argument.outline(self) -> Text { write_outline(@lines) }
 
 // Returns paragraphs of English, wrapped at spaces to `width` columns if that's given. There's no
 // newline at the end.
-pub fn Argument.prose(self, width: Size? = none) -> Text { write_prose(@lines, width) }
+pub fn Argument.prose(self, width: Size? = none) -> Text {
+  write_prose(@lines, width, @remind_beyond)
+}

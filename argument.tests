@@ -173,3 +173,17 @@ test "the largest limit and width change nothing" {
   expect explained(sketch, Options { max_size: largest }).prose(largest)
     == explained(sketch).prose()
 }
+
+test "prose repeats a statement that's more than remind_beyond lines above the citing line" {
+  sketch = "D!; E!; K < D; G < K D E"
+  opening = "Since D (1), it follows that K, by rule. From this and"
+  expect explained(sketch, Options { remind_beyond: each(0..=2) }).prose()
+    == "{opening} (1: D), and since E, it follows that G, by rule."
+  expect explained(sketch, Options { remind_beyond: 3 }).prose()
+    == "{opening} (1), and since E, it follows that G, by rule."
+}
+
+test "a block, a recall and what's cited from straight below get no reminder" {
+  sketch = each("F!; A?; G < A:F", "E!; F!; L < E; G < L F")
+  expect explained(sketch, Options { remind_beyond: 0 }).prose() == explained(sketch).prose()
+}

@@ -17,6 +17,9 @@ pub data Options {
   // assumption it depends on, so an argument can be exponentially longer than its derivation.
   // This also limits the work of laying them out, as budget.stet describes.
   max_size: Size? = none,
+
+  // Prose repeats the statement of a line that it cites from more than this many lines below.
+  remind_beyond: Size? = none,
 }
 
 pub fn arrange(derivation: Derivation, goal: Str, options: Options) -> List<Node> fails Problem {

@@ -15,10 +15,10 @@ type Paragraph { depth: Size, text: Text }
 // may follow on from the sentence before.
 type Sentence { at: Size, facts_start: Size, follows_on: Bool }
 
-pub fn write_prose(lines: [Line], width: Size?) -> Text {
+pub fn write_prose(lines: [Line], width: Size?, remind_beyond: Size?) -> Text {
   var paragraphs = List<Paragraph>()
   for sentence in sentences_of(lines) {
-    text = sentence.text(lines)
+    text = sentence.text(lines, remind_beyond)
     if sentence.starts_paragraph(lines) {
       paragraphs.push(Paragraph { depth: lines[sentence.at].depth, text })
     } else {
@@ -85,7 +85,7 @@ fn Sentence.starts_paragraph(self, lines: [Line]) -> Bool {
     or (previous.role is :derived(_) and not @follows_on)
 }
 
-fn Sentence.text(self, lines: [Line]) -> Text {
+fn Sentence.text(self, lines: [Line], remind_beyond: Size?) -> Text {
   statement = labeled(lines[@at])
   match lines[@at].role {
     :given if @at > 0 and lines[@at - 1].role is :given => "We are also given that {statement}."
@@ -93,16 +93,16 @@ fn Sentence.text(self, lines: [Line]) -> Text {
     :assumed => "Suppose that {statement}."
     :also_assumed => "Suppose also that {statement}."
     :recalled if @follows_on => "Then of course {statement}."
-    :recalled => "Recall from {listed(@references(lines))} that {statement}."
-    :derived(wording) if wording.is_blank() => "{@opening(lines)} {statement}."
-    :derived(wording) => "{@opening(lines)} {statement}, {on_one_line(wording)}."
+    :recalled => "Recall from {listed(@references(lines, remind_beyond: none))} that {statement}."
+    :derived(wording) if wording.is_blank() => "{@opening(lines, remind_beyond)} {statement}."
+    :derived(wording) => "{@opening(lines, remind_beyond)} {statement}, {on_one_line(wording)}."
   }
 }
 
 // Returns the words before a conclusion, which account for everything that it cites.
-fn Sentence.opening(self, lines: [Line]) -> Text {
+fn Sentence.opening(self, lines: [Line], remind_beyond: Size?) -> Text {
   facts = listed(lines[@facts_start..@at].map(labeled))
-  var references = @references(lines)
+  var references = @references(lines, remind_beyond)
   if not references.is_empty() {
     if @follows_on { references.insert(0, "this") }
     since = if facts.is_empty() { "" } else { " and since {facts}," }
@@ -117,9 +117,15 @@ fn Sentence.opening(self, lines: [Line]) -> Text {
   if lines[@facts_start - 1].role is :derived(_) { "So" } else { "Then" }
 }
 
-fn Sentence.references(self, lines: [Line]) -> List<Text> {
+fn Sentence.references(self, lines: [Line], remind_beyond: Size?) -> List<Text> {
   start = if @follows_on { @facts_start - 1 } else { @facts_start }
-  cited_before(lines[@at], start).map(citation => "({reference(lines, citation)})")
+  cited_before(lines[@at], start).map(citation => {
+    if citation is :line(cited) and remind_beyond is some(distance) and @at - cited > distance {
+      "({reference(lines, citation)}: {on_one_line(lines[cited].statement)})"
+    } else {
+      "({reference(lines, citation)})"
+    }
+  })
 }
 
 fn labeled(line: Line) -> Text {

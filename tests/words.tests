@@ -1,10 +1,11 @@
 // Tries the outline and the prose on odd statements and wordings, which the samples don't have.
 
-import argument { Argument, Block, Derivation, explain }
+import argument { Argument, Block, Derivation, Options, explain }
 import random
 
 // Has the words in a fact, an assumption, a wording, and conclusions inside and outside a block.
-fn argument_with(words: Str) -> Argument {
+// They can be in a reminder of the fact too.
+fn argument_with(words: Str, should_remind: Bool) -> Argument {
   var derivation = Derivation()
   derivation.rule("rule", "r{words}r")
   derivation.fact("fact", "f{words}f")
@@ -12,7 +13,7 @@ fn argument_with(words: Str) -> Argument {
   derivation.step("shown", "s{words}s", "rule", ["fact", "assumed"])
   block = Block { assuming: ["assumed"], shows: "shown" }
   derivation.step("goal", "g{words}g", "rule", blocks: [block])
-  explain(derivation, "goal")
+  explain(derivation, "goal", Options { remind_beyond: if should_remind { 0 } else { none } })
 }
 
 const pieces: List<Text> = ["x", "word", "字", " ", " ", "\t", "\n", "\u{a0}"]
@@ -25,7 +26,8 @@ fn unwrapped(paragraph: Str) -> Text {
 
 test "a width changes nothing in the prose but where its rows end" (seed: u32, width: u8) {
   var rng = random.new(seed)
-  made = argument_with(List.filled_by(12, _ => copy pieces[rng.below(pieces.size)]).join(""))
+  words = List.filled_by(12, _ => copy pieces[rng.below(pieces.size)]).join("")
+  made = argument_with(words, should_remind: each(false, true))
   expect made.prose(width).split_text("\n\n").map(unwrapped).join("\n\n") == made.prose()
 }
 
@@ -40,8 +42,10 @@ test "each kind of line break is written as a space, and every other character a
     expected.add(if ends_a_row(c) { "x " } else { "x{c}" })
   }
 
-  made = argument_with(words)
-  template = argument_with("%")
+  should_remind = each(false, true)
+  made = argument_with(words, should_remind)
+  template = argument_with("%", should_remind)
+  expect template.prose().contains("(1: f%f)") == should_remind
   expect made.outline() == template.outline().replace("%", expected)
   expect made.prose() == template.prose().replace("%", expected)
 }
