@@ -187,3 +187,51 @@ test "a block, a recall and what's cited from straight below get no reminder" {
   sketch = each("F!; A?; G < A:F", "E!; F!; L < E; G < L F")
   expect explained(sketch, Options { remind_beyond: 0 }).prose() == explained(sketch).prose()
 }
+
+// Here every rule's wording is empty.
+fn unworded(sketch: Str, options: Options = Options {}) -> Argument {
+  explain(derivation_of(sketch, is_worded: false), "G", options)
+}
+
+fn outline_in_place(sketch: Str) -> Text {
+  unworded(sketch, Options { facts_in_place: true }).outline()
+}
+
+test "a fact in place is given in each block that needs it, and again outside them" {
+  expect outline_in_place("F!; A?; B?; X < A F; Y < B F; G < F A:X B:Y") == """
+    1. | A  [assumed]
+       | F  [given]
+    2. | X  [from 1 and the line above]
+
+    3. | B  [assumed]
+       | F  [given]
+    4. | Y  [from 3 and the line above]
+       F  [given]
+       G  [from 1-2, 3-4 and the line above]
+    """
+}
+
+test "a block ends by giving its fact in place, and only recalls one that's in force" {
+  expect outline_in_place("F!; A?; G < A:F") == """
+    1. | A  [assumed]
+    2. | F  [given]
+       G  [from 1-2]
+    """
+
+  expect outline_in_place("F!; A?; L < F; G < L A:F") == """
+    1. F  [given]
+    2. L  [from 1]
+    3. | A  [assumed]
+    4. | F  [recalled from 1]
+       G  [from 2 and 3-4]
+    """
+}
+
+test "a fact stays outside a block that assumes its statement, and is still what's cited" {
+  expect outline_in_place("F!; F'?; X < F' F; G < F':X") == """
+    1. F  [given]
+    2. | F  [assumed]
+    3. | X  [from 1 and 2]
+       G  [from 2-3]
+    """
+}

@@ -4,6 +4,7 @@ import ./budget { Budget }
 import ./derivation { Derivation }
 import ./facts { uses_fact }
 import ./folding { fold_routine }
+import ./giving { give_facts_in_place }
 import ./layout { Refusal, lay_out }
 import ./merging { merge_repeats }
 import ./node { Node, drop_repeated_premises }
@@ -18,6 +19,10 @@ pub data Options {
   // This also limits the work of laying them out, as budget.stet describes.
   max_size: Size? = none,
 
+  // Gives each fact straight above the first line that cites it, even inside a block, and again if
+  // it's needed after that block has closed.
+  facts_in_place: Bool = false,
+
   // Prose repeats the statement of a line that it cites from more than this many lines below.
   remind_beyond: Size? = none,
 }
@@ -30,8 +35,10 @@ pub fn arrange(derivation: Derivation, goal: Str, options: Options) -> List<Node
     }
   }
 
-  layout = unfolded(derivation, goal, options.max_size)
-  if options.should_fold { fold_routine(layout) } else { layout }
+  var layout = unfolded(derivation, goal, options.max_size)
+  if options.should_fold { layout = fold_routine(layout) }
+  if options.facts_in_place { layout = give_facts_in_place(layout) }
+  layout
 }
 
 // Returns the layout with all of its routine steps.

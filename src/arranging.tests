@@ -150,3 +150,31 @@ fn supplied_twice(depth: Int) -> Text {
 test "steps that are supplied twice don't make a short argument too large" {
   expect arranged(supplied_twice(40), Options { max_size: 1_000 }) succeeds
 }
+
+fn in_place(sketch: Str) -> Text { arranged(sketch, Options { facts_in_place: true }) }
+
+test "facts in place come in the order of the premises, those of the earliest folded step first" {
+  expect in_place("C!; D!; E!; F!; A?; R ~ F A E; X < D R C; G < A:X")
+    == "[ A F E D C X(F A E D C) :X] G(:X)"
+  expect in_place("G!") == "G"
+}
+
+test "a fact in place is cited from inner blocks, and given again after its own has closed" {
+  expect in_place("F!; A?; B?; X < A F; Y < X B F; Z < B:Y; G < A:Z")
+    == "[ A F X(A F) [ B Y(X B F) :Y] Z(:Y) :Z] G(:Z)"
+  expect in_place("F!; A?; B?; Y < A B F; Z < F B:Y; G < A:Z")
+    == "[ A [ B F Y(A B F) :Y] F Z(F :Y) :Z] G(:Z)"
+}
+
+test "a fact in place goes before the outermost block that assumes it, and stays in force there" {
+  expect in_place("F!; A?; F'?; F''?; X < A F' F'' F; Y < F'':X; Z < F F':Y; G < F A:Z")
+    == "[ A F [ F' [ F'' X(A F' F'' F) :X] Y(:X) :Y] Z(F :Y) :Z] F G(F :Z)"
+  expect in_place("E!; F!; E'?; F'?; X < E' F E; G < E',F':X") == "F E [ E' F' X(E' F E) :X] G(:X)"
+}
+
+test "an assumption only keeps a fact out of its block until that block closes" {
+  expect in_place("F!; F'?; A?; X < F'; Y < A F; G < F':X A:Y")
+    == "[ F' X(F') :X] [ A F Y(A F) :Y] G(:X :Y)"
+  expect in_place("F!; F'?; F''?; X < F' F''; Y < F F'':X; G < F':Y")
+    == "F [ F' [ F'' X(F' F'') :X] Y(F :X) :Y] G(:Y)"
+}

@@ -6,10 +6,10 @@ import ./node { Node }
 // Reads steps such as "F!; A?; B < A F; G < A:B", which are a fact, an assumption, a step from
 // those two, and a step from the block that assumes A and shows B. A step's statement is its id
 // without any trailing quotes, so B' states what B does. A routine step has ~ in place of <.
-pub fn derivation_of(sketch: Str) -> Derivation {
+pub fn derivation_of(sketch: Str, is_worded: Bool = true) -> Derivation {
   var derivation = Derivation()
-  derivation.rule("<", "by rule")
-  derivation.routine_rule("~", "by routine")
+  derivation.rule("<", if is_worded { "by rule" } else { "" })
+  derivation.routine_rule("~", if is_worded { "by routine" } else { "" })
   for step in sketch.split(';') {
     words = step.words().list()
     id = words[0].trim_suffix("!").trim_suffix("?")

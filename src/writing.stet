@@ -28,7 +28,7 @@ pub fn write_lines(derivation: Derivation, layout: [Node]) -> List<Line> {
     if node.kind is :block(assumed) {
       has_own_conclusion = node.premises is [conclusion]
         and conclusion == at - 1
-        and layout[at - 1].kind is :inference | :routine
+        and layout[at - 1].kind is :fact | :inference | :routine
       if not has_own_conclusion {
         lines.push(Line { step, statement, role: :recalled, depth, cites })
       }
@@ -82,7 +82,7 @@ spec fn is_written(
   }
 }
 
-// A block needs no line of its own if it has just derived its conclusion.
+// A block needs no line of its own if it has just derived or given its conclusion.
 spec fn shares_line(node: Node, citations: [Citation], at: Int) -> Bool {
   node.kind is :block(_)
     and node.premises is [conclusion]

@@ -1,15 +1,16 @@
 // Tries each rule in NOTES.md on random derivations, using only what a caller can see.
 
 import argument { Argument, Citation, Line, Options, Problem, Role, Span, explain }
-import ./samples { Premise, Sample, Shape, Step, sample_of }
+import ./samples { Premise, Sample, Shape, Step, mixes, sample_of }
 
 fn explained(sample: Sample, should_fold: Bool = true) -> Argument {
-  explain(sample.derivation(), "{sample.goal()}", Options { should_fold })
+  sample.explained(Options { should_fold })
 }
 
 fn arguments_of(seed: u32) -> List<Argument> {
   Shape.all.flat_map(shape => {
-    [true, false].map(should_fold => explained(sample_of(seed, shape), should_fold))
+    sample = sample_of(seed, shape)
+    mixes().map(options => sample.explained(options))
   })
 }
 
@@ -43,7 +44,9 @@ fn grounds(lines: [Line]) -> List<Set<Int>> {
     for citation in line.cites {
       match citation {
         :line(cited) => found.add_all(all[cited])
-        :block(span) => found.add_all(all[span.last].filter(ground => ground < span.first))
+        :block(span) => found.add_all(all[span.last].filter(ground => {
+          ground < span.first or lines[ground].role is :given
+        }))
       }
     }
 
@@ -115,7 +118,7 @@ test "the goal keeps every fact if steps are supplied twice, under different ids
 
 test "the goal is last and outside every block, and every other line is used" (seed: u32) {
   sample = sample_of(seed, each(Shape.all))
-  lines = explained(sample, each(true, false)).lines
+  lines = sample.explained(each(mixes())).lines
   last = lines.size - 1
   expect lines[last].statement == sample.steps[sample.goal()].statement and lines[last].depth == 0
 
@@ -130,12 +133,59 @@ test "the goal is last and outside every block, and every other line is used" (s
 }
 
 test "a line is only inside a block if it depends on that block's assumptions" (seed: u32) {
-  for made in arguments_of(seed) {
-    for at, found in grounds(made.lines) {
-      line = made.lines[at]
+  sample = sample_of(seed, each(Shape.all))
+  for options in mixes() {
+    lines = sample.explained(options).lines
+    for at, found in grounds(lines) {
+      line = lines[at]
       if line.depth == 0 or line.role is :recalled { continue }
-      expect line.role is not :given and found.any(ground => made.lines[ground].depth == line.depth)
+      if options.facts_in_place and line.role is :given { continue }
+      expect found.any(
+        ground => lines[ground].role is not :given and lines[ground].depth == line.depth
+      )
     }
+  }
+}
+
+test "the goal leads back to the same facts with any mix of options" (seed: u32) {
+  sample = sample_of(seed, each(Shape.all))
+  plain = facts_by_line(explained(sample).lines)
+  for options in mixes() {
+    expect facts_by_line(sample.explained(options).lines).last() == plain.last()
+  }
+}
+
+// Returns the first line of the outermost block around the line `at` that assumes the statement.
+fn block_assuming(lines: [Line], at: Size, statement: Str) -> Size? {
+  for citation in citable(lines)[at] {
+    :line(above) = citation else continue
+    if lines[above].role is :assumed | :also_assumed and lines[above].statement == statement {
+      return lines[..=above].find_last_where(line => line.role is :assumed)
+    }
+  }
+
+  none
+}
+
+test "a fact in place ends a block, or is straight above its first use or a block that assumes it" (
+  seed: u32,
+) {
+  options = Options { should_fold: each(true, false), facts_in_place: true }
+  lines = sample_of(seed, each(Shape.all)).explained(options).lines
+  citations = lines.flat_map(line => line.cites)
+  for at, fact in lines[..lines.size - 1] {
+    if fact.role is not :given { continue }
+    if citations.any(each => each is :block(span) and span.last == at) { continue }
+
+    user = lines.find_where(line => line.cites.has(:line(at))) else panic("every fact is used")
+    block = block_assuming(lines, user, fact.statement)
+    (place, depth) = match block {
+      some(first) => (first, lines[first].depth - 1)
+      none => (user, lines[user].depth)
+    }
+
+    expect at < place and lines[at..place].all(line => line.role is :given and line.depth == depth)
+    expect block is not none or lines[user].role is not :recalled
   }
 }
 
@@ -176,6 +226,20 @@ test "unfolded, each line cites just what its step relied on" (seed: u32) {
     } else {
       expect cited == relied_on(sample, step) and (line.role is :given) == (step.kind is :fact)
     }
+  }
+}
+
+fn conclusions(lines: [Line]) -> List<(Line, List<Meaning>)> {
+  lines.filter(line => line.role is not :given | :recalled).map(line => {
+    (Line { ..line, cites: [], number: none }, line.cites.map(citation => meaning(lines, citation)))
+  })
+}
+
+test "facts in place change no conclusion, nor its order, its depth or what it cites" (seed: u32) {
+  sample = sample_of(seed, each(Shape.all))
+  for options in mixes().filter(mix => mix.facts_in_place) {
+    expect conclusions(sample.explained(options).lines)
+      == conclusions(sample.explained(Options { ..options, facts_in_place: false }).lines)
   }
 }
 

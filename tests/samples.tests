@@ -1,6 +1,6 @@
 // Random derivations, and a slow, plain reading of them that calls none of the package's passes.
 
-import argument { Block, Derivation }
+import argument { Argument, Block, Derivation, Options, explain }
 import random
 
 // A step's id is its position, and the goal is last.
@@ -152,6 +152,17 @@ pub fn Sample.derivation(self, shuffle_seed: u32 = 0) -> Derivation {
   }
 
   derivation
+}
+
+pub fn Sample.explained(self, options: Options) -> Argument {
+  explain(@derivation(), "{@goal()}", options)
+}
+
+// Returns each mix of the options that change an argument's lines.
+pub fn mixes() -> List<Options> {
+  [false, true].flat_map(facts_in_place => {
+    [true, false].map(should_fold => Options { should_fold, facts_in_place })
+  })
 }
 
 fn block_of(premise: Premise) -> Block {
