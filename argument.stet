@@ -6,6 +6,7 @@ import ./src/arranging { arrange, unfolded }
 import ./src/derivation as derivations
 import ./src/ending { ends_with_goal }
 import ./src/facts { numbering_keeps_fact, shows_fact, uses_fact }
+import ./src/limiting { keeps_limit }
 import ./src/line
 import ./src/numbering { is_well_numbered, number_lines }
 import ./src/outline { write_outline }
@@ -47,6 +48,11 @@ pub fn explain(derivation: Derivation, goal: Str, options: Options = Options {})
     }
   }
 
+  // No line with a step folded into it cites more than the limit.
+  claim if succeeds and options.max_citations is some(limit) {
+    every shown in result.lines { shown.folded.size == 0 or shown.cites.size <= limit }
+  }
+
   var lines = write_lines(derivation, arrange(derivation, goal, options))
   spec unnumbered = lines
   number_lines(edit lines)
@@ -59,6 +65,7 @@ pub fn explain(derivation: Derivation, goal: Str, options: Options = Options {})
   if not check_citations(lines) { panic("the layout only cites what's in force") }
   if not check_derived_once(lines) { panic("merging leaves no repeat") }
   if not ends_with_goal(lines, derivation, goal) { panic("the layout ends with the goal") }
+  if not keeps_limit(lines, options.max_citations) { panic("a step is only folded if it fits") }
   proof outer_line_is_unconditional(lines, lines.size - 1)
   Argument { lines, remind_beyond: options.remind_beyond }
 }

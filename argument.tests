@@ -235,3 +235,64 @@ test "a fact stays outside a block that assumes its statement, and is still what
        G  [from 2-3]
     """
 }
+
+fn limited(sketch: Str, max_citations: Size) -> Argument {
+  unworded(sketch, Options { max_citations })
+}
+
+const six_facts = "F1!; F2!; F3!; F4!; F5!; F6!"
+
+test "max_citations folds as much of a chain as fits, from its earliest step" {
+  sketch = "{six_facts}; R1 ~ F1 F2; R2 ~ R1 F3; R3 ~ R2 F4; R4 ~ R3 F5; G < R4 F6"
+  expect limited(sketch, 3).prose()
+    == "Since F1, F2 and F3, it follows that R2. And since F4 and F5, it follows that R4. "
+      + "And since F6, it follows that G."
+  expect limited(sketch, 4).prose()
+    == "Since F1, F2, F3 and F4, it follows that R3. And since F5 and F6, it follows that G."
+  expect limited(sketch, each(6, 1 << 56)) == unworded(sketch)
+
+  derived = limited(sketch, each(0, 1)).lines.filter(shown => shown.role is :derived(_))
+  expect derived.map(shown => copy shown.step) == ["R1", "R2", "R3", "R4", "G"]
+  expect derived.all(shown => shown.cites.size == 2)
+}
+
+test "of two branches that don't both fit, the one with more citations is shown" {
+  expect limited("{six_facts}; X ~ F1 F2; Y ~ F3 F4 F5; G < X Y", 4).prose()
+    == "Since F3, F4 and F5, it follows that Y. And since F1 and F2, it follows that G."
+}
+
+test "a step is shown if max_citations leaves two lines that need it" {
+  sketch = "{six_facts}; S ~ F1; X ~ S F2 F3; Y ~ S F4; G < X Y"
+  expect unworded(sketch).prose() == "Since F1, F2, F3 and F4, it follows that G."
+  expect limited(sketch, 3).prose()
+    == "Since F1, it follows that S (1). And since F2 and F3, it follows that X. "
+      + "From this and (1), and since F4, it follows that G."
+}
+
+test "the three options work together" {
+  sketch = "{six_facts}; A?; R1 ~ A F1; R2 ~ R1 F2; R3 ~ R2 F3; X < R3 F1; G < A:X"
+  options = Options { max_citations: 3, facts_in_place: true, remind_beyond: 3 }
+  made = unworded(sketch, options)
+  expect made.outline() == """
+    1. | A  [assumed]
+    2. | F1  [given]
+       | F2  [given]
+       | R2  [from 1, 2 and the line above, after 1 routine step]
+       | F3  [given]
+    3. | X  [from 2 and the 2 lines above, after 1 routine step]
+       G  [from 1-3]
+    """
+
+  expect made.prose()
+    == "    Suppose that A (1). And since F1 (2) and F2, it follows that R2. "
+      + "From this and (2: F1), and since F3, it follows that X (3).\n\n"
+      + "From (1-3), it follows that G."
+  expect unworded(sketch, Options { ..options, remind_beyond: 4 }).prose()
+    == made.prose().replace("(2: F1)", "(2)")
+}
+
+test "the check of max_citations only refuses a line that's over it and has a step folded in" {
+  lines = explained("D!; E!; F!; L < D E F; R ~ L D; G < R").lines
+  limit = each(0..=3)
+  expect keeps_limit(lines, limit) == (limit >= 2)
+}

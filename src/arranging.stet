@@ -19,6 +19,10 @@ pub data Options {
   // This also limits the work of laying them out, as budget.stet describes.
   max_size: Size? = none,
 
+  // The most lines and blocks that a line may cite if anything is folded into it. Routine steps
+  // that don't fit are shown.
+  max_citations: Size? = none,
+
   // Gives each fact straight above the first line that cites it, even inside a block, and again if
   // it's needed after that block has closed.
   facts_in_place: Bool = false,
@@ -36,7 +40,7 @@ pub fn arrange(derivation: Derivation, goal: Str, options: Options) -> List<Node
   }
 
   var layout = unfolded(derivation, goal, options.max_size)
-  if options.should_fold { layout = fold_routine(layout) }
+  if options.should_fold { layout = fold_routine(layout, options.max_citations) }
   if options.facts_in_place { layout = give_facts_in_place(layout) }
   layout
 }

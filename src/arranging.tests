@@ -178,3 +178,28 @@ test "an assumption only keeps a fact out of its block until that block closes" 
   expect in_place("F!; F'?; F''?; X < F' F''; Y < F F'':X; G < F':Y")
     == "F [ F' [ F'' X(F' F'') :X] Y(F :X) :Y] G(:Y)"
 }
+
+fn limited(sketch: Str, max_citations: Size) -> Text { arranged(sketch, Options { max_citations }) }
+
+test "of two branches with as many citations, the earlier one is shown" {
+  expect limited("C!; D!; E!; F!; X ~ C D; Y ~ E F; G < X Y", 3) == "C D X(C D) E F G(E F X)"
+}
+
+test "a block is one citation, and so is a line that several folded steps need" {
+  sketch = "D!; E!; F!; A?; X < A D E; R ~ F A:X; S ~ R F; G < S E"
+  expect limited(sketch, 2) == "F D E [ A X(A D E) :X] S(F :X F) G(S E)"
+}
+
+test "a step with too many premises keeps the limit if they fit once they're all folded" {
+  expect limited("E!; F!; X ~ F; Y ~ F; Z ~ F; L ~ X Y Z; G < L E", 1) == "F L(F F F) E G(L E)"
+}
+
+test "a shared step is folded once just one line needs it, if it fits" {
+  sketch = "D!; E!; F!; S ~ D; X ~ S; Y ~ S E; L ~ X Y; G < L F"
+  expect limited(sketch, 2) == "D E L(D E) F G(L F)"
+}
+
+test "a step that didn't fit is folded after all, if a later fold makes room" {
+  sketch = "D!; E!; F!; Q ~ D E; S ~ D; R ~ Q S; L ~ R S; G < L F"
+  expect limited(sketch, 2) == "D E L(D E D) F G(L F)"
+}

@@ -1,11 +1,12 @@
 // Folds routine steps into the conclusion that they lead to, which takes over their premises.
 
+import ./limiting { crowded_out }
 import ./node {
   Node, is_same_step, is_valid_order, is_well_founded, reordered, reordering_keeps_fact, rests_on,
 }
 
 // Conclusions keep their order and their blocks, so folding can't bring out a new repeat.
-pub fn fold_routine(layout: [Node]) -> List<Node> {
+pub fn fold_routine(layout: [Node], max_citations: Size?) -> List<Node> {
   require not layout.is_empty()
   require every at, node in layout {
     every premise in node.premises { premise < at and node.kind is not :fact }
@@ -16,7 +17,7 @@ pub fn fold_routine(layout: [Node]) -> List<Node> {
     rests_on(layout, layout.size - 1, fact) == rests_on(result, result.size - 1, fact)
   }
 
-  hosts = find_hosts(layout)
+  hosts = find_hosts(layout, shown_for_limit(layout, max_citations))
   nodes = absorb(layout, hosts)
   order = shown_order(nodes, hosts)
   shown = reordered(nodes, order)
@@ -31,9 +32,19 @@ pub fn fold_routine(layout: [Node]) -> List<Node> {
   shown
 }
 
+// Says of each node whether max_citations stops it from being folded.
+fn shown_for_limit(layout: [Node], max_citations: Size?) -> List<Bool> {
+  proved require is_well_founded(layout)
+
+  no_steps = List.filled(layout.size, false)
+  limit = max_citations else return no_steps
+  hosts = find_hosts(layout, no_steps)
+  crowded_out(layout, hosts, absorb(layout, hosts), limit)
+}
+
 // Returns each node's host: the node that it's folded into, or itself if it's shown. A routine step
 // that two hosts need is shown, since otherwise each would derive it in passing.
-fn find_hosts(layout: [Node]) -> List<Size> {
+fn find_hosts(layout: [Node], must_show: [Bool]) -> List<Size> {
   proved require is_well_founded(layout)
   claim are_hosts(layout, result) and is_used_by_hosts(layout, result, 0)
   claim every at, node in layout {
@@ -52,7 +63,9 @@ fn find_hosts(layout: [Node]) -> List<Size> {
       invariant every each in node.premises[..index] { is_used[each] and is_kept(hosts, each, at) }
 
       is_shared = is_used[premise] and hosts[premise] != hosts[at]
-      hosts[premise] = if can_fold(layout[premise], node) and not is_shared {
+      hosts[premise] = if can_fold(layout[premise], node)
+          and not is_shared
+          and not must_show[premise] {
         hosts[at]
       } else {
         premise

@@ -92,9 +92,10 @@ test "what any of the goal's facts gives is never derived" (seed: u32) {
 }
 
 test "folding leaves each line resting on the same facts, and accounts for each step" (seed: u32) {
+  options = each(mixes().filter(mix => mix.should_fold and not mix.facts_in_place))
   for shape in Shape.all {
     sample = sample_of(seed, shape)
-    folded = explained(sample).lines
+    folded = sample.explained(options).lines
     whole = explained(sample, false).lines
     before = facts_by_line(whole)
     expect facts_by_line(folded).all(entry => before.has(entry))
@@ -253,7 +254,7 @@ fn cited_assumptions(lines: [Line], line: Line) -> Set<Meaning> {
 // statement's derivations is shown, no fact that it needs can be missing.
 test "folded, each line cites all that its steps relied on, and gives only real facts" (seed: u32) {
   sample = sample_of(seed, each(Shape.all))
-  lines = explained(sample).lines
+  lines = sample.explained(each(mixes())).lines
   facts = sample.used_facts()
   for line in lines {
     if line.role is :recalled { continue }

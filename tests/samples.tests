@@ -162,6 +162,7 @@ pub fn Sample.explained(self, options: Options) -> Argument {
 pub fn mixes() -> List<Options> {
   [false, true].flat_map(facts_in_place => {
     [true, false].map(should_fold => Options { should_fold, facts_in_place })
+      + [2, 3].map(max_citations => Options { max_citations, facts_in_place })
   })
 }
 
