@@ -20,6 +20,15 @@ fn main() {
   check("a repeated premise", repeated_premise(size / 100, size), 3 * (size / 100) + 1)
   check("nested blocks", nested(size.isqrt()), 2 * size.isqrt() + 2)
 
+  readable = Options { max_citations: 3, facts_in_place: true, remind_beyond: 10 }
+  check("a readable chain", chain(size, "routine"), size + size.ceil_div(2) + 1, readable)
+  check("readable learned clauses", learned_clauses(size), 3 * size + 2, readable)
+
+  // A high limit mustn't make each step go through all that has been folded so far.
+  roomy = Options { ..readable, max_citations: 2 * size / 3 }
+  check("a chain with a high limit", chain(size, "routine"), size + 3, roomy)
+  check("a chain of diamonds with a high limit", diamond_chain(size), size + 3, roomy)
+
   // Without a limit, the first would have more than 2^60 lines, the second would take quadratic
   // time, and the third quadratic memory.
   check_refused("doubling blocks", doubling(60), size)
@@ -38,9 +47,9 @@ fn main() {
   check_accepted("fewer separate assumptions", separate_assumptions(2_499), 10_000)
 }
 
-fn check(name: Str, derivation: Derivation, line_count: Int) {
+fn check(name: Str, derivation: Derivation, line_count: Int, options: Options = Options {}) {
   start = Clock.monotonic()
-  made = explain(derivation, "goal")
+  made = explain(derivation, "goal", options)
   bytes = made.outline().size + made.prose(80).size
   report(name, "{made.lines.size} lines, {bytes} bytes", Clock.monotonic() - start)
   if made.lines.size != line_count { panic("the argument has the wrong number of lines") }
@@ -93,6 +102,20 @@ fn diamonds(size: Int) -> Derivation {
   var derivation = started()
   for i in 1..=size {
     derivation.step("s{i}", "S{i}", "routine", ["s{i - 1}", "s{max(i - 2, 0)}"])
+  }
+
+  derivation.step("goal", "G", "plain", ["s{size}"])
+  derivation
+}
+
+// Each step takes in a new fact, and reaches the one before by two branches.
+fn diamond_chain(size: Int) -> Derivation {
+  var derivation = started()
+  for i in 1..=size {
+    derivation.fact("f{i}", "F{i}")
+    derivation.step("x{i}", "X{i}", "routine", ["s{i - 1}"])
+    derivation.step("y{i}", "Y{i}", "routine", ["s{i - 1}"])
+    derivation.step("s{i}", "S{i}", "routine", ["x{i}", "y{i}", "f{i}"])
   }
 
   derivation.step("goal", "G", "plain", ["s{size}"])

@@ -5,7 +5,7 @@ import /src/arranging { unfolded }
 import /src/budget { Budget }
 import /src/layout { lay_out }
 import /src/resolving { resolve }
-import ./samples { Sample, Shape, sample_of }
+import ./samples { Sample, Shape, mixes, sample_of }
 
 test "max_size refuses just what's larger, and changes nothing that fits" (seed: u32) {
   sample = sample_of(seed, each(Shape.all))
@@ -15,9 +15,11 @@ test "max_size refuses just what's larger, and changes nothing that fits" (seed:
   var unlimited = Budget(nodes, none)
   size = max(nodes.size, lay_out(nodes, edit unlimited).size)
 
-  expect explain(derivation, goal, Options { max_size: size }).lines
-    == explain(derivation, goal).lines
-  expect explain(derivation, goal, Options { max_size: size - 1 }) fails :too_large(_)
+  for options in mixes() {
+    expect explain(derivation, goal, Options { ..options, max_size: size }).lines
+      == explain(derivation, goal, options).lines
+    expect explain(derivation, goal, Options { ..options, max_size: size - 1 }) fails :too_large(_)
+  }
 }
 
 // So the work of laying out is in proportion to the argument, however its blocks are nested.

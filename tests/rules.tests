@@ -471,3 +471,38 @@ test "prose keeps to its width at any depth, unless a row is just one word" (see
     expect made.prose(30).lines().all(row => row.size <= 30 or row.words().count() == 1)
   }
 }
+
+test "reminders are of just the lines that are far enough back, and change nothing else" (
+  seed: u32,
+) {
+  sample = sample_of(seed, each(Shape.all))
+  distance = seed % 6
+  for options in mixes() {
+    plain = sample.explained(options)
+    reminded = sample.explained(Options { ..options, remind_beyond: distance })
+    expect reminded.lines == plain.lines and reminded.outline() == plain.outline()
+
+    var expected = List<Text>()
+    for at, line in plain.lines {
+      for cited, above in plain.lines[..at] {
+        if line.role is :recalled or not line.cites.has(:line(cited)) { continue }
+        is_by_number = any between in cited + 1..at {
+          plain.lines[between].role is not :given or not line.cites.has(:line(between))
+        }
+
+        if is_by_number and at - cited > distance and above.number is some(number) {
+          expected.push("{number}: {above.statement}")
+        }
+      }
+    }
+
+    var prose = reminded.prose()
+    expect prose.split_in(ascii_set("()")).filter(part => part.has(':')).join(", ")
+      == expected.join(", ")
+    for reminder in expected {
+      prose = prose.replace("({reminder})", "({reminder.cut(':').0})")
+    }
+
+    expect prose == plain.prose()
+  }
+}
