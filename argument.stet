@@ -78,6 +78,21 @@ pub proof fn folding_hides_no_fact(derivation: Derivation, goal: Str, max_size: 
   }
 }
 
+// The same goes for any two mixes of options.
+pub proof fn options_change_no_fact(
+  derivation: Derivation,
+  goal: Str,
+  one: Options,
+  other: Options,
+  fact: Text,
+) {
+  claim if one.max_size == other.max_size
+      and explain(derivation, goal, one) returns first
+      and explain(derivation, goal, other) returns second {
+    shows_fact(first.lines, fact) == shows_fact(second.lines, fact)
+  }
+}
+
 // Returns a row for each line, with its reason in brackets. There's no newline at the end.
 pub fn Argument.outline(self) -> Text { write_outline(@lines) }
 
