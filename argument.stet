@@ -59,6 +59,7 @@ pub fn explain(derivation: Derivation, goal: Str, options: Options = Options {})
 
   // Numbering changes no citation.
   prove every fact: Text { shows_fact(lines, fact) == shows_fact(unnumbered, fact) } by {
+    // So by induction, each line leads back to the facts that it did before.
     numbering_keeps_fact(unnumbered, lines, lines.size - 1, fact)
   }
 
