@@ -70,30 +70,74 @@ Steps and rules can be added in any order. **Steps with the same statement count
 
 `Options { should_fold: false }` shows the routine steps too.
 
+## Making a search readable
+
+A solver's search tends to open with all of its facts, and then cite many at once, from far below. Three options help with that, alone or together. They're off by default, and NOTES.md has their exact rules.
+
+| Option | What it does | Try |
+|-|-|-|
+| `max_citations` | Shows a routine step if folding it would make a line cite more lines and blocks than this. A step with too many premises of its own may still go over, with nothing folded in. | 4, or 3 for shorter sentences and more of them |
+| `facts_in_place` | Gives each fact straight above the first line that cites it, even inside a block, and again if it's needed after that block has closed. | `true`, if there are blocks |
+| `remind_beyond` | Has prose repeat a statement that it cites by number from more than this many lines below. | 5, or 10 if your statements are long |
+
+demo/talks.stet searches for a way to fit three talks into two slots. Without the options, its argument opens with six facts. With `Options { max_citations: 4, facts_in_place: true, remind_beyond: 5 }`, it's:
+
+```text
+    Suppose that A is in slot 1 (1). And since A can't share slot 1 with
+    C, it follows that C is not in slot 1 (2).
+
+        Suppose that B is in slot 2 (3). From this and (2), and since B
+        can't share slot 2 with C and C needs a slot, it follows that
+        the talks don't fit (4).
+
+    From (1: A is in slot 1) and (3-4), and since A can't share slot 1
+    with B and B needs a slot, it follows that the talks don't fit (5).
+
+    Suppose that A is in slot 2 (6). And since A can't share slot 2 with
+    C, it follows that C is not in slot 2 (7).
+
+        Suppose that B is in slot 1 (8). From this and (7), and since B
+        can't share slot 1 with C and C needs a slot, it follows that
+        the talks don't fit (9).
+
+    From (6: A is in slot 2) and (8-9), and since A can't share slot 2
+    with B and B needs a slot, it follows that the talks don't fit (10).
+
+From (1-5) and (6-10), and since A needs a slot, it follows that the
+talks don't fit.
+```
+
+`stet run demo/talks.stet -- 6` does the same for six talks in five slots.
+
 ## Size
 
-A chain of a million steps, each with a new fact, takes a few seconds to explain and write both ways. But some input is much slower. A step has to be repeated in each separate block whose assumption it depends on, so a small derivation can have an exponentially long argument. Blocks that are nested thousands deep can take quadratic memory: 1.4 GB at a depth of 10,000. And where one statement has different derivations, merging them can be contrived to take quadratic or even exponential time, though the argument is short.
+A chain of a million steps, each with a new fact, takes a few seconds to explain and write both ways, with or without those three options. But some input is much slower. A step has to be repeated in each separate block whose assumption it depends on, so a small derivation can have an exponentially long argument. Blocks that are nested thousands deep can take quadratic memory: 1.4 GB at a depth of 10,000. And where one statement has different derivations, merging them can be contrived to take quadratic or even exponential time, though the argument is short.
 
 If you don't trust the input, pass `Options { max_size: 10_000 }`. Then `explain` fails with `too_large` if it would lay out more steps and blocks than that, or if nesting, repeating and merging them takes far more work than that size should (NOTES.md has the rule). At that limit, the contrived inputs that we tried took under two seconds, or five with four million premises. The worst case still grows with the square of the limit, so keep it modest. Limit the input's own size and the length of its statements too, since `max_size` doesn't, and each line has its own copy of its statement.
+
+`max_size` accepts the same input whatever the other options are, so it doesn't count what they add. `facts_in_place` can add a line for each premise, and `remind_beyond` a statement: 2,000 blocks that each use the same 2,000 facts fit that limit, and in place they make four million lines and take 1.5 GB. Where routine steps are shared, the time can also grow with `max_citations`, so keep that small too.
 
 ## What's proved, checked and tested
 
 The proofs and checks are about the `lines` that `explain` returns. None is about the prose or the outline, or shows that `explain` returns at all.
 
 **Proved:**
-- Folding never hides a starting fact, or adds one: the goal's citations lead back to given lines with the same statements, whether or not you ask for folding. That the unfolded argument has the derivation's facts is only tested.
+- No option hides a starting fact, or adds one: the goal's citations lead back to given lines with the same statements, with any mix of `should_fold`, `max_citations`, `facts_in_place` and `remind_beyond`. That the unfolded argument has the derivation's facts is only tested.
 - A line is numbered exactly when it's cited from anywhere but straight below, or begins or ends a cited block. A line still counts as straight below if all that's in between is facts that it cites too. The numbers count up from 1.
 
 **Checked on every call.** `explain` panics if a check fails, and it's proved that no `Argument` gets past them with one of these rules broken. That they never fail is only tested.
 - Each citation points to an earlier line whose assumptions are still in force, or to a whole closed block. Each assumption stands at the top of a block.
 - No line derives or gives a statement while an earlier line with that statement is in force. Folded steps have no lines, so for them that's only tested, on the unfolded argument.
 - The last line states the goal, outside every block. Its citations reach no assumption, except through the block that makes it.
+- No line that lists a folded step has more citations than `max_citations`. That each folded step is listed is only tested.
 
 **Only tested,** on examples and on random derivations:
 - Each line cites just what its step and its folded steps relied on, and only the derivation's facts are given. Supplying a step twice loses no fact. A step with no premises is never folded, and a recalled line says what the line that it cites does.
 - Every step that's shown is used, no block is gone through again while it can be cited, and routine steps are folded wherever they can be.
+- `max_citations` changes no argument that's within it, and only shows a step that wouldn't fit its line, or that two lines then need. Where branches share nothing, it folds what a slow model does.
+- `facts_in_place` gives each fact where NOTES.md says, and moves no conclusion. `remind_beyond` repeats just the statements that are far enough back, and changes nothing else.
 - A conclusion is derived in a block only if it depends on one of that block's assumptions.
 - Circular or incomplete reasoning is refused for a true reason, and sound reasoning is accepted.
 - Each line's statement, depth and citations can be read back from the outline and from the prose. Each line break in your words is written as a space, and wrapping changes only where rows end.
 - If no two steps state the same thing, nothing is laid out only to be dropped. Supplying steps twice lays out no more reasoning.
-- `max_size` refuses what's too large, and changes no argument that it accepts. test/large.stet tries it, and the package's speed, at 100,000 steps.
+- `max_size` refuses what's too large, and changes no argument that it accepts, whatever the other options are. test/large.stet tries it, and the package's speed, at 100,000 steps.
