@@ -1,7 +1,9 @@
 # Notes
 
 ## Open questions
-- **Under `max_citations`, does "folding it" mean that step alone?** Here it does. So a step can stay shown though it would fit if a step that it shares with its line were folded at the same time. Looking for such groups would mean a search from every shown step.
+- **Should a lemma that the goal doesn't use be refused?** Here it's accepted and left out, since rule 4 forbids showing it.
+- **Should a lemma that depends on an assumption bring its block forward?** It can't leave the block, so here the whole block comes early, with the lemma at its top.
+- **May `lemmas` change the starting facts?** Here rule 10 holds for it too. So naming a second derivation of a conclusion doesn't choose that derivation, and a lemma sometimes has to wait for a block that derives the same thing.
 
 ## Rules that must always hold
 1. Every citation points to an earlier line whose assumptions are still in force, or to a whole closed block.
@@ -15,6 +17,8 @@
 9. No line with a step folded into it cites more than my `max_citations`.
 10. With any mix of options, the goal leads back to the same starting facts, and all of these rules hold.
 11. `max_citations`, `facts_in_place` and `remind_beyond` are off by default, and change no answer while they're off.
+12. My lemmas come as early as they can, taken in the order that I list them.
+13. With no lemmas named, every answer is as before.
 
 ## Other rules
 - Only exactly equal statements are one conclusion. Two that differ just in their line breaks are two, though they're printed alike.
@@ -44,7 +48,7 @@
 - A step with too many premises of its own is never refused. Its line may go over, with nothing folded in.
 - A limit of 0 folds nothing, though facts still move down to their lines as they do whenever folding is on. With folding off, the limit has no effect.
 - A line that's within the limit when it's fully folded stays fully folded.
-- The limit adds one reason to show a routine step: folding it would leave the one line that needs it over the limit.
+- The limit adds one reason to show a routine step: folding it would leave the one line that needs it over the limit. "Folding it" means that step alone, so it stays shown even if it would fit with a step that it shares with its line folded too.
 - Where branches share no step or fact, as much as fits is folded, from the earliest step onward. If a step's routine premises don't all fit, the one with most citations is shown first, until the rest fit. On a tie, it's the one that comes earlier in the argument.
 
 ### `facts_in_place`
@@ -57,3 +61,14 @@
 ### `remind_beyond`
 - Where prose cites a single line by number, and that line is more than this many lines above the citing one, it repeats the statement, as in "(2: C is not in slot 2)". That counts the argument's lines, and not printed rows.
 - The repeated words are written and wrapped like any statement. Citations of blocks, recalls, the outline and `lines` are the same as without it.
+
+### `lemmas`
+- The argument opens with the named conclusions, in the order listed. Each comes straight after whatever it needs that isn't shown yet, in the order that this would have if the lemma were the goal. The other conclusions follow in their usual order.
+- A lemma that an earlier one needs comes where that one needs it. An id that's listed twice counts where it's first listed. The goal may be listed.
+- A named step has a line of its own, even if it's routine, and other steps may be folded into it. It's worded like any other conclusion. Numbers, folding, facts and the other options go by the new order.
+- An id that names a fact, an assumption or nothing is refused as `not_a_conclusion`, with the first such id. Every other problem comes ahead of that.
+- If a named step isn't shown, the id stands for the shown steps that derive its statement. If there are none, as when the goal doesn't use it or a fact gives it, the id has no effect, and its step isn't checked.
+- A lemma that depends on an assumption comes as early as it can in its block. The blocks around it come forward whole, after all that they need from outside.
+- A lemma that's derived in several blocks has a line in each, as early as it can be there. Only the first of those blocks comes forward, and none does if the lemma has been shown by then, or is also derived outside every block.
+- If a conclusion or a block moves above a block that derives it too, that block cites it instead. Its own derivation is dropped, and the rest is laid out as if it had always cited the other.
+- But if that would lose a starting fact or another lemma, each derivation that leads to what would be lost stays, and what would have replaced it waits until that block has closed. If something would still be lost, or the merging outruns a fresh allowance of `max_size`'s work, no derivation is dropped, and they all wait.
