@@ -6,6 +6,7 @@ import ./facts { uses_fact }
 import ./folding { fold_routine }
 import ./giving { give_facts_in_place }
 import ./layout { Refusal, lay_out }
+import ./lemmas { check_lemmas, find_lemmas }
 import ./merging { merge_repeats }
 import ./node { Node, drop_repeated_premises }
 import ./problem { Problem }
@@ -29,6 +30,9 @@ pub data Options {
 
   // Prose repeats the statement of a line that it cites from more than this many lines below.
   remind_beyond: Size? = none,
+
+  // The ids of steps that each get a line of their own, even if they're routine.
+  lemmas: List<Text> = [],
 }
 
 pub fn arrange(derivation: Derivation, goal: Str, options: Options) -> List<Node> fails Problem {
@@ -40,7 +44,12 @@ pub fn arrange(derivation: Derivation, goal: Str, options: Options) -> List<Node
   }
 
   var layout = unfolded(derivation, goal, options.max_size)
-  if options.should_fold { layout = fold_routine(layout, options.max_citations) }
+  check_lemmas(derivation, options.lemmas)
+  if options.should_fold {
+    named = find_lemmas(derivation, options.lemmas, layout).flat_map(lemma => lemma.nodes)
+    layout = fold_routine(layout, named, options.max_citations)
+  }
+
   if options.facts_in_place { layout = give_facts_in_place(layout) }
   layout
 }

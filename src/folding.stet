@@ -5,8 +5,9 @@ import ./node {
   Node, is_same_step, is_valid_order, is_well_founded, reordered, reordering_keeps_fact, rests_on,
 }
 
-// Conclusions keep their order and their blocks, so folding can't bring out a new repeat.
-pub fn fold_routine(layout: [Node], max_citations: Size?) -> List<Node> {
+// Conclusions keep their order and their blocks, so folding can't bring out a new repeat. The
+// nodes at the positions in `named` are never folded.
+pub fn fold_routine(layout: [Node], named: [Size], max_citations: Size?) -> List<Node> {
   require not layout.is_empty()
   require every at, node in layout {
     every premise in node.premises { premise < at and node.kind is not :fact }
@@ -17,7 +18,7 @@ pub fn fold_routine(layout: [Node], max_citations: Size?) -> List<Node> {
     rests_on(layout, layout.size - 1, fact) == rests_on(result, result.size - 1, fact)
   }
 
-  hosts = find_hosts(layout, shown_for_limit(layout, max_citations))
+  hosts = find_hosts(layout, shown_for_options(layout, named, max_citations))
   nodes = absorb(layout, hosts)
   order = shown_order(nodes, hosts)
   shown = reordered(nodes, order)
@@ -32,14 +33,17 @@ pub fn fold_routine(layout: [Node], max_citations: Size?) -> List<Node> {
   shown
 }
 
-// Says of each node whether max_citations stops it from being folded.
-fn shown_for_limit(layout: [Node], max_citations: Size?) -> List<Bool> {
+// Says of each node whether lemmas or max_citations stops it from being folded.
+fn shown_for_options(layout: [Node], named: [Size], max_citations: Size?) -> List<Bool> {
   proved require is_well_founded(layout)
 
-  no_steps = List.filled(layout.size, false)
-  limit = max_citations else return no_steps
-  hosts = find_hosts(layout, no_steps)
-  crowded_out(layout, hosts, absorb(layout, hosts), limit)
+  var is_named = List.filled(layout.size, false)
+  for at in named { is_named[at] = true }
+
+  limit = max_citations else return is_named
+  hosts = find_hosts(layout, is_named)
+  is_crowded_out = crowded_out(layout, hosts, absorb(layout, hosts), limit)
+  List.filled_by(layout.size, at => is_named[at] or is_crowded_out[at])
 }
 
 // Returns each node's host: the node that it's folded into, or itself if it's shown. A routine step

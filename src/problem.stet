@@ -8,9 +8,10 @@ pub type Problem =
   | unknown_step(Mention)
   | unknown_rule(Mention)
   | not_an_assumption(Mention)
-  | circular(List<Text>)   // Each step relies on the next, and the last on the first.
-  | open_assumption(Text)  // The goal relies on it outside any block that assumes it.
-  | too_large(Size)        // This holds the max_size that was passed.
+  | circular(List<Text>)    // Each step relies on the next, and the last on the first.
+  | open_assumption(Text)   // The goal relies on it outside any block that assumes it.
+  | too_large(Size)         // This holds the max_size that was passed.
+  | not_a_conclusion(Text)  // It's listed as a lemma, but names a fact, an assumption or nothing.
 
 // A name that a step gave as its rule, or as something that it relies on.
 pub data Mention { step: Text, name: Text }
@@ -31,6 +32,7 @@ pub Problem is Shown {
       :circular(ids) => "these steps rely on each other in a circle: {ids.join(", ")}"
       :open_assumption(id) => "the goal still depends on the assumption \"{id}\""
       :too_large(limit) => "the argument is too large or too tangled for max_size, which is {limit}"
+      :not_a_conclusion(id) => "the lemma \"{id}\" isn't a derived step"
     }
   }
 }

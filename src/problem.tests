@@ -14,6 +14,7 @@ test "a message names the id or the limit that was passed" {
   expect message(:blank_statement("s")) == `step "s" states nothing`
   expect message(:unknown_goal("g")) == `the goal "g" isn't a step`
   expect message(:open_assumption("a")) == `the goal still depends on the assumption "a"`
+  expect message(:not_a_conclusion("l")) == `the lemma "l" isn't a derived step`
   expect message(:too_large(9))
     == "the argument is too large or too tangled for max_size, which is 9"
 }
