@@ -1,5 +1,6 @@
 // Runs the passes that take a derivation to its final layout.
 
+import ./advancing { advance_lemmas }
 import ./budget { Budget }
 import ./derivation { Derivation }
 import ./facts { uses_fact }
@@ -31,7 +32,7 @@ pub data Options {
   // Prose repeats the statement of a line that it cites from more than this many lines below.
   remind_beyond: Size? = none,
 
-  // The ids of steps that each get a line of their own, even if they're routine.
+  // The ids of the steps to open with, in order. Each has a line of its own, even if it's routine.
   lemmas: List<Text> = [],
 }
 
@@ -45,6 +46,10 @@ pub fn arrange(derivation: Derivation, goal: Str, options: Options) -> List<Node
 
   var layout = unfolded(derivation, goal, options.max_size)
   check_lemmas(derivation, options.lemmas)
+  if not options.lemmas.is_empty() {
+    layout = advance_lemmas(layout, find_lemmas(derivation, options.lemmas, layout))
+  }
+
   if options.should_fold {
     named = find_lemmas(derivation, options.lemmas, layout).flat_map(lemma => lemma.nodes)
     layout = fold_routine(layout, named, options.max_citations)

@@ -140,7 +140,7 @@ fn Placer.visit(edit self, visit: Visit) {
 
 // Facts are stated late, to be beside the conclusion that uses them. But blocks come later still,
 // so that the reader knows what the cases are before going through them.
-table reading_rank(kind: Kind) -> Int {
+pub table reading_rank(kind: Kind) -> Int {
   :assumption or :repeat => 0
   :inference or :routine => 0
   :fact                  => 1

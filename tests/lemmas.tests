@@ -56,3 +56,104 @@ test "a lemma that the goal doesn't use, or that a fact gives, has no effect" {
   sketch = "E!; F!; X < E; F' < E; U < F; V < V nowhere; G < X F' F"
   expect explained(sketch, each("U", "V", "F'")) == explained(sketch, "")
 }
+
+const facts = "F1!; F2!; F3!"
+
+test "the argument opens with the lemmas, each where it's first listed" {
+  sketch = "{facts}; X < F1; Y < F2; Z < F3; G < X Y Z"
+  expect explained(sketch, each("Z Y", "Z Y Z")).outline() == """
+       F3  [given]
+    1. Z  [from the line above]
+       F2  [given]
+    2. Y  [from the line above]
+       F1  [given]
+       X  [from the line above]
+       G  [from 1, 2 and the line above]
+    """
+
+  expect explained(sketch, each("X", "G", "G Z")) == explained(sketch, "")
+}
+
+test "a lemma that an earlier one needs comes where that one needs it" {
+  expect explained("{facts}; X < F1; Y < F2; Z < Y F3; G < X Z", "Z Y").prose() == """
+    Since F2, it follows that Y. And since F3, it follows that Z (1).
+
+    Since F1, it follows that X. From this and (1), it follows that G.
+    """
+
+  expect arranged("E!; F!; X < E; Y < F; L < X Y; G < Y L", "L Y") == "E X(E) F Y(F) L(X Y) G(Y L)"
+}
+
+test "what a lemma needs comes in the order that it would if the lemma were the goal" {
+  expect explained("{facts}; X < F1; Y < F2; W < X; L < Y X; G < W L", "L").outline() == """
+       F2  [given]
+    1. Y  [from the line above]
+       F1  [given]
+    2. X  [from the line above]
+    3. L  [from 1 and 2]
+       W  [from 2]
+       G  [from 3 and the line above]
+    """
+}
+
+test "a routine lemma comes first, with the step that's folded into it" {
+  sketch = "{facts}; R1 ~ F1; R2 ~ R1 F2; X < F3; G < X R2"
+  expect explained(sketch, "").lines.last()?.folded == ["R1", "R2"]
+  expect explained(sketch, "R2").outline() == """
+       F1  [given]
+       F2  [given]
+    1. R2  [from the 2 lines above, after 1 routine step]
+       F3  [given]
+       X  [from the line above]
+       G  [from 1 and the line above]
+    """
+}
+
+test "a lemma brings the block that it's from" {
+  expect explained("{facts}; A?; X < F1; Y < A F2; L < A:Y; G < X L", "L").outline() == """
+    1. F2  [given]
+    2. | A  [assumed]
+    3. | Y  [from 1 and 2]
+    4. L  [from 2-3]
+       F1  [given]
+       X  [from the line above]
+       G  [from 4 and the line above]
+    """
+}
+
+test "facts are put in place on the new order" {
+  in_place = Options { facts_in_place: true }
+  expect explained(two_cases, "", in_place).lines.count(line => line.statement == "F1") == 2
+  expect explained(two_cases, "L", in_place).outline() == """
+    1. F1  [given]
+    2. L  [from 1]
+    3. | A  [assumed]
+    4. | X  [from 1 and 3]
+
+    5. | B  [assumed]
+    6. | Y  [from 2 and 5]
+       G  [from 3-4 and 5-6]
+    """
+}
+
+test "reminders and max_citations go by the new order" {
+  expect explained("E!; F!; X < E; L < F; G < X L", "L", Options { remind_beyond: 2 })
+    .prose()
+    .ends_with("From this and (1: L), it follows that G.")
+
+  sketch = "C!; D!; E!; F!; X ~ C D; Y ~ E F; L < X Y; K < F; G < K L"
+  expect arranged(sketch, "L", Options { max_citations: 3 })
+    == "C D X(C D) E F L(E F X) K(F) G(K L)"
+}
+
+test "naming a second derivation moves the one that's shown, so the facts stay the same" {
+  expect arranged("D!; E!; F!; X < D; L < E; L' < F; L'' < F; G < X L L'", each("L'", "L''"))
+    == "E L(E) D X(D) G(X L L)"
+  expect arranged("E!; F!; L < E; P < F; L' < P; G < L L'", "P") == "E L(E) G(L L)"
+}
+
+test "a lemma waits for a block that derives it from a fact that would otherwise be lost" {
+  sketch = "E!; F!; A?; X < F; L' < A E; Y < L' A; K < A:Y; L < F; M < L; G < X K M"
+  expect arranged(sketch, "L") == "F E [ A L'(A E) Y(L' A) :Y] L(F) X(F) K(:Y) M(L) G(X K M)"
+  expect arranged(sketch, "M") == "F E [ A L'(A E) Y(L' A) :Y] L(F) M(L) X(F) K(:Y) G(X K M)"
+}
