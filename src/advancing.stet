@@ -8,32 +8,95 @@ import ./node { Node, block_openers, reordered }
 pub fn advance_lemmas(layout: [Node], lemmas: [Lemma]) -> List<Node> {
   goal = layout.size - 1
   homes = homes_of(layout)
-  waits_for = blocks_to_wait_for(layout, homes)
-
-  var tasks: List<Task> = [:visit(goal)]
-  for lemma in reverse lemmas {
-    if lemma.nodes.first_where(at => homes[at] == goal) is some(at) { tasks.push(:visit(at)) }
+  var advancer = Advancer {
+    layout,
+    lemmas,
+    waits_for: blocks_to_wait_for(layout, homes),
+    homes,
+    is_visited: List.filled(layout.size, false),
+    tasks: [:visit(Visit { node: goal, rank: lemmas.size })],
   }
 
-  var is_visited = List.filled(layout.size, false), contents = Map<Size, List<Size>>()
-  while tasks.pop() is some(task) {
-    match task {
-      :place(at) => contents.get_or_insert(homes[at], []).push(at)
-      :visit(at) => {
-        if replace(edit is_visited[at], true) { continue }
-        tasks.push(:place(at))
-        for need in reverse needs(layout, waits_for, at) { tasks.push(:visit(need)) }
-        if layout[at].kind is :block(assumed) {
-          for assumption in reverse assumed { tasks.push(:visit(assumption)) }
-        }
-      }
-    }
-  }
-
-  reordered(layout, flattened(layout, contents))
+  for rank in 0..lemmas.size { advancer.add_leads(rank) }
+  advancer.plan_leads(goal, lemmas.size)
+  while advancer.tasks.pop() is some(task) { advancer.run(task) }
+  reordered(layout, flattened(layout, advancer.contents))
 }
 
-type Task = visit(Size) | place(Size)
+// A lemma's rank is its position in the list. A visit has the lowest rank of the lemmas that it's
+// for, and only lemmas that are listed before that one may change the order of what it needs.
+type Visit { node: Size, rank: Size }
+
+// A node that comes early in its home: a lemma, or a block with that lemma inside.
+type Lead { node: Size, lemma: Size }
+
+type Task = visit(Visit) | visit_unless_shown((Visit, Size)) | place(Size)
+
+type Advancer {
+  layout: [Node],
+  lemmas: [Lemma],
+  waits_for: Map<Size, List<Size>>,
+  homes: List<Size>,
+  is_visited: List<Bool>,
+  tasks: List<Task>,
+  ranks: Map<Size, Size> = Map(),           // By node, for those that are lemmas.
+  leads: Map<Size, List<Lead>> = Map(),     // By home.
+  contents: Map<Size, List<Size>> = Map(),  // By home, in the new order.
+}
+
+fn Advancer.add_leads(edit self, lemma: Size) {
+  lemmas = @lemmas
+  nodes = lemmas[lemma].nodes
+  for node in nodes {
+    _ = @ranks.get_or_insert(node, lemma)
+    @leads.get_or_insert(@homes[node], []).push(Lead { node, lemma })
+  }
+
+  goal = @layout.size - 1
+  var node = nodes.first_where(at => @homes[at] == goal) else nodes[0]
+  while @homes[node] != goal {
+    node = @homes[node]
+    @leads.get_or_insert(@homes[node], []).push(Lead { node, lemma })
+  }
+}
+
+fn Advancer.plan_leads(edit self, home: Size, rank: Size) {
+  leads = @leads.swap_remove(home) else return
+  for lead in reverse leads {
+    if lead.lemma >= rank { continue }
+    visit = Visit { node: lead.node, rank }
+    is_block = @layout[lead.node].kind is :block(_)
+    @tasks.push(if is_block { :visit_unless_shown((visit, lead.lemma)) } else { :visit(visit) })
+  }
+}
+
+fn Advancer.run(edit self, task: Task) {
+  match task {
+    :visit(visit) => @visit(visit)
+    :visit_unless_shown((visit, lemma)) => {
+      if not @lemmas[lemma].nodes.any(at => @is_visited[at]) { @visit(visit) }
+    }
+    :place(at) => @contents.get_or_insert(@homes[at], []).push(at)
+  }
+}
+
+// Plans to place a node after all that it needs. The tasks are a stack, so they go on backward.
+fn Advancer.visit(edit self, visit: Visit) {
+  at = visit.node
+  if replace(edit @is_visited[at], true) { return }
+
+  layout = @layout
+  rank = min(visit.rank, @ranks.get(at) else visit.rank)
+  var needs = layout[at].premises.sorted_by(premise => reading_rank(layout[premise].kind))
+  if @waits_for.get(at) is some(blocks) { needs.extend(blocks) }
+
+  @tasks.push(:place(at))
+  for node in reverse needs { @tasks.push(:visit(Visit { node, rank })) }
+  if layout[at].kind is :block(assumed) {
+    @plan_leads(at, rank)
+    for node in reverse assumed { @tasks.push(:visit(Visit { node, rank })) }
+  }
+}
 
 // Returns the block that each node is directly inside. The goal stands for the whole argument.
 fn homes_of(layout: [Node]) -> List<Size> {
@@ -68,13 +131,6 @@ fn blocks_to_wait_for(layout: [Node], homes: [Size]) -> Map<Size, List<Size>> {
   }
 
   waits_for
-}
-
-// Returns what has to come before a node, in reading order.
-fn needs(layout: [Node], waits_for: Map<Size, List<Size>>, at: Size) -> List<Size> {
-  var found = layout[at].premises.sorted_by(premise => reading_rank(layout[premise].kind))
-  if waits_for.get(at) is some(blocks) { found.extend(blocks) }
-  found
 }
 
 // Lists the nodes in reading order, in which a block's contents come straight before its own node.

@@ -157,3 +157,38 @@ test "a lemma waits for a block that derives it from a fact that would otherwise
   expect arranged(sketch, "L") == "F E [ A L'(A E) Y(L' A) :Y] L(F) X(F) K(:Y) M(L) G(X K M)"
   expect arranged(sketch, "M") == "F E [ A L'(A E) Y(L' A) :Y] L(F) M(L) X(F) K(:Y) G(X K M)"
 }
+
+test "a lemma that depends on an assumption opens its block, which comes forward whole" {
+  sketch = "E!; F!; A?; W < E; X < A F; L ~ A; Y < X L; G < W A:Y"
+  expect arranged(sketch, "L") == "F [ A L(A) X(A F) Y(X L) :Y] E W(E) G(W :Y)"
+  expect arranged(sketch, "W L") == "E W(E) F [ A L(A) X(A F) Y(X L) :Y] G(W :Y)"
+}
+
+test "each block around a lemma comes forward" {
+  expect arranged("F!; A?; B?; W < F; X < A; L < A B; Y < X B:L; G < W A:Y", "L")
+    == "[ A [ B L(A B) :L] X(A) Y(X :L) :Y] F W(F) G(W :Y)"
+}
+
+test "lemmas in one block come in the order listed, and ahead of any that's listed between them" {
+  expect arranged("F!; A?; W < F; X < A; K < A; L < A; Y < X K L; G < W A:Y", "L W K")
+    == "[ A L(A) K(A) X(A) Y(X K L) :Y] F W(F) G(W :Y)"
+}
+
+test "a lemma keeps its place in a block that an earlier lemma needs" {
+  sketch = "A?; X < A; L < A; Y < X L; K < A:Y; G < K"
+  expect arranged(sketch, each("K L", "G L")) == "[ A X(A) L(A) Y(X L) :Y] K(:Y) G(K)"
+  expect arranged(sketch, "L K") == "[ A L(A) X(A) Y(X L) :Y] K(:Y) G(K)"
+}
+
+test "a lemma has a line in each block that derives it, and only brings one forward" {
+  sketch = "F!; A?; W < F; L ~ A; X < L; P < A; Y < P L; J < A:X; K < A:Y; G < W J K"
+  expect arranged(sketch, "L")
+    == "[ A L(A) X(L) :X] F W(F) J(:X) [ A L(A) P(A) Y(P L) :Y] K(:Y) G(W J K)"
+  expect arranged(sketch, "K L")
+    == "[ A P(A) L(A) Y(P L) :Y] K(:Y) F W(F) [ A L(A) X(L) :X] J(:X) G(W J K)"
+}
+
+test "of two cases that conclude the same thing, the one that's named comes forward" {
+  expect arranged("A?; B?; X < A; X' < B; G < A:X B:X'", "X'")
+    == "[ B X'(B) :X'] [ A X(A) :X] G(:X :X')"
+}
