@@ -4,14 +4,15 @@ import ./layout { reading_rank }
 import ./lemmas { Lemma }
 import ./node { Node, block_openers, reordered }
 
-// A node doesn't move above a block that derives the same thing, which would then be a repeat.
-pub fn advance_lemmas(layout: [Node], lemmas: [Lemma]) -> List<Node> {
+// A node that moves above a block makes a repeat of any node inside that derives the same thing. If
+// that one `must_stay`, the node waits for the block instead.
+pub fn advance_lemmas(layout: [Node], lemmas: [Lemma], must_stay: fn(Node) -> Bool) -> List<Node> {
   goal = layout.size - 1
   homes = homes_of(layout)
   var advancer = Advancer {
     layout,
     lemmas,
-    waits_for: blocks_to_wait_for(layout, homes),
+    waits_for: blocks_to_wait_for(layout, homes, must_stay),
     homes,
     is_visited: List.filled(layout.size, false),
     tasks: [:visit(Visit { node: goal, rank: lemmas.size })],
@@ -111,8 +112,12 @@ fn homes_of(layout: [Node]) -> List<Size> {
   homes
 }
 
-// Returns, by node, the earlier blocks beside it that derive what it does, however deep inside.
-fn blocks_to_wait_for(layout: [Node], homes: [Size]) -> Map<Size, List<Size>> {
+// Returns, by node, the earlier blocks beside it that hold a derivation of it which must stay.
+fn blocks_to_wait_for(
+  layout: [Node],
+  homes: [Size],
+  must_stay: fn(Node) -> Bool,
+) -> Map<Size, List<Size>> {
   // By statement, `derived` holds the nodes inside blocks that nothing waits for yet.
   var waits_for = Map<Size, List<Size>>(), derived = Map<Size, List<Size>>()
   for at, node in layout {
@@ -127,7 +132,9 @@ fn blocks_to_wait_for(layout: [Node], homes: [Size]) -> Map<Size, List<Size>> {
       }
     }
 
-    if homes[at] != layout.size - 1 { derived.get_or_insert(node.statement, []).push(at) }
+    if homes[at] != layout.size - 1 and must_stay(node) {
+      derived.get_or_insert(node.statement, []).push(at)
+    }
   }
 
   waits_for

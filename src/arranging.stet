@@ -1,15 +1,15 @@
 // Runs the passes that take a derivation to its final layout.
 
-import ./advancing { advance_lemmas }
 import ./budget { Budget }
 import ./derivation { Derivation }
 import ./facts { uses_fact }
 import ./folding { fold_routine }
 import ./giving { give_facts_in_place }
-import ./layout { Refusal, lay_out }
+import ./layout { Refusal }
 import ./lemmas { check_lemmas, find_lemmas }
-import ./merging { merge_repeats }
+import ./merging { lay_out_merged }
 import ./node { Node, drop_repeated_premises }
+import ./opening { open_with_lemmas }
 import ./problem { Problem }
 import ./resolving { resolve }
 
@@ -47,7 +47,7 @@ pub fn arrange(derivation: Derivation, goal: Str, options: Options) -> List<Node
   var layout = unfolded(derivation, goal, options.max_size)
   check_lemmas(derivation, options.lemmas)
   if not options.lemmas.is_empty() {
-    layout = advance_lemmas(layout, find_lemmas(derivation, options.lemmas, layout))
+    layout = open_with_lemmas(derivation, options.lemmas, layout, options.max_size)
   }
 
   if options.should_fold {
@@ -69,15 +69,10 @@ pub fn unfolded(derivation: Derivation, goal: Str, max_size: Size?) -> List<Node
   }
 }
 
-// A merge can move nodes, and so bring out another repeat. Each round has fewer nodes than the
-// last, because once every block has its own assumptions, nothing is laid out twice.
 fn simplest_layout(take nodes: List<Node>, max_size: Size?) -> List<Node> fails Refusal {
   // A premise is copied into each block that repeats its step, so a repeated one would add up.
   drop_repeated_premises(edit nodes)
 
   var budget = Budget(nodes, max_size)
-  loop {
-    nodes = lay_out(nodes, edit budget)
-    nodes = merge_repeats(nodes) else return nodes
-  }
+  lay_out_merged(nodes, edit budget)
 }

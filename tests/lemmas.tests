@@ -192,3 +192,44 @@ test "of two cases that conclude the same thing, the one that's named comes forw
   expect arranged("A?; B?; X < A; X' < B; G < A:X B:X'", "X'")
     == "[ B X'(B) :X'] [ A X(A) :X] G(:X :X')"
 }
+
+test "a block cites a lemma that has moved above it, if its own derivation won't be missed" {
+  sketch = "F!; A?; L' < A F; Y < L' A; K < A:Y; L < F; M < L; G < K M"
+  expect arranged(sketch, "L") == "F L(F) [ A Y(L A) :Y] K(:Y) M(L) G(K M)"
+  expect arranged(sketch, "M") == "F L(F) M(L) [ A Y(L A) :Y] K(:Y) G(K M)"
+}
+
+test "a step that a lemma frees from its assumption leaves the block" {
+  expect arranged("F!; A?; L' < A; X < L'; Y < X A; K < A:Y; L < F; G < K L", "L")
+    == "F L(F) X(L) [ A Y(X A) :Y] K(:Y) G(K L)"
+}
+
+test "a block that has come forward isn't gone through again inside another" {
+  expect arranged("A?; B?; X' < A B; Y < A B:X'; K < A:Y; X < B; L < B:X; G < K L", "L")
+    == "[ B X(B) :X] L(:X) [ A Y(A :X) :Y] K(:Y) G(K L)"
+}
+
+test "a lemma waits for a block if another lemma would otherwise be lost" {
+  expect arranged("F!; A?; P < F; L' < A P; K < A:L'; L < F; G < K L", "L P")
+    == "F P(F) [ A L'(A P) :L'] L(F) K(:L') G(K L)"
+}
+
+test "a lemma that has to wait doesn't make another wait" {
+  sketch = "E!; F!; A?; B?; L' < A E; M' < B; K < A:L' B:M'; L < F; M < F; G < K L M"
+  expect arranged(sketch, "M L") == "F M(F) E [ A L'(A E) :L'] L(F) [ B :M'] K(:L' :M') G(K L M)"
+  expect arranged(sketch, "L M") == "F E [ A L'(A E) :L'] L(F) M(F) [ B :M'] K(:L' :M') G(K L M)"
+}
+
+test "a lemma waits if a step that it frees would replace the only use of a fact" {
+  expect arranged("E!; F!; A?; L' < A; X' < L'; K < A:X'; L < F; X < E; G < K L X", "L")
+    == "F [ A L'(A) X'(L') :X'] L(F) K(:X') E X(E) G(K L X)"
+}
+
+test "a lemma waits, and nothing is refused, if its merges are too tangled for max_size" {
+  steps = List.filled_by(100, i => "A{i}?; X{i}' < A{i}; X{i + 1} < X{i}'; C{i} < X{i + 1} A{i} O")
+  blocks = List.filled_by(100, i => "A{i}:C{i}").reversed().join(" ")
+  sketch = "X0 <; O?; {steps.join("; ")}; L < {blocks}; K < O:L; G < K X0"
+  expect arranged(sketch, "X0").starts_with("X0() X1(X0) ")
+  expect arranged(sketch, "X0", Options { max_size: 7_000 }) == arranged(sketch, "X0")
+  expect arranged(sketch, "X0", Options { max_size: 506 }).ends_with(":L] X0() K(:L) G(K X0)")
+}

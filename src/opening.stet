@@ -1,0 +1,76 @@
+// Opens a layout with the caller's lemmas.
+//
+// A conclusion that moves above a block is known inside it, so any derivation of it there has to
+// go. That may be the goal's only use of some fact, and then the conclusion has to wait instead.
+
+import ./advancing { advance_lemmas }
+import ./budget { Budget }
+import ./derivation { Derivation }
+import ./layout { Refusal }
+import ./lemmas { find_lemmas }
+import ./merging { lay_out_merged, merge_repeats }
+import ./node { Node }
+
+pub fn open_with_lemmas(
+  derivation: Derivation,
+  ids: [Text],
+  layout: [Node],
+  max_size: Size?,
+) -> List<Node> {
+  // The first try may drop any derivation, and the second keeps those that lead to what was lost.
+  var kept_steps = Set<Size>()
+  for _ in 0..2 {
+    opened = advance_and_merge(derivation, ids, layout, kept_steps, max_size) catch refusal {
+      if refusal is :too_large(_) { break }
+      panic("merging leaves no assumption open")
+    }
+
+    if opened.size == layout.size { return opened }
+    lost = essentials(derivation, ids, layout).difference(essentials(derivation, ids, opened))
+    if lost.is_empty() { return opened }
+    kept_steps = steps_leading_to(layout, lost)
+  }
+
+  advance_lemmas(layout, find_lemmas(derivation, ids, layout), _ => true)
+}
+
+// A merge can free a step from its block, and so bring out another repeat. Each round has fewer
+// nodes than the last.
+fn advance_and_merge(
+  derivation: Derivation,
+  ids: [Text],
+  layout: [Node],
+  kept_steps: Set<Size>,
+  max_size: Size?,
+) -> List<Node> fails Refusal {
+  var budget = Budget(layout, max_size), nodes = copy layout
+  loop {
+    lemmas = find_lemmas(derivation, ids, nodes)
+    advanced = advance_lemmas(nodes, lemmas, node => kept_steps.has(node.step))
+    merged = merge_repeats(advanced) else return advanced
+    nodes = lay_out_merged(merged, edit budget)
+  }
+}
+
+// Returns the statements of the layout's facts and lemmas.
+fn essentials(derivation: Derivation, ids: [Text], layout: [Node]) -> Set<Size> {
+  lemmas = find_lemmas(derivation, ids, layout)
+  var statements = Set.of(lemmas.map(lemma => layout[lemma.nodes[0]].statement))
+  for node in layout {
+    if node.kind is :fact { statements.add(node.statement) }
+  }
+
+  statements
+}
+
+// Returns the steps that give or derive one of these statements, or rely on one that does.
+fn steps_leading_to(layout: [Node], statements: Set<Size>) -> Set<Size> {
+  var leads_there = List<Bool>(), steps = Set<Size>()
+  for at, node in layout {
+    is_there = node.kind is not :assumption and statements.has(node.statement)
+    leads_there.push(is_there or node.premises.any(premise => leads_there[premise]))
+    if leads_there[at] { steps.add(node.step) }
+  }
+
+  steps
+}
