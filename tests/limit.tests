@@ -5,7 +5,7 @@ import /src/arranging { unfolded }
 import /src/budget { Budget }
 import /src/layout { lay_out }
 import /src/resolving { resolve }
-import ./samples { Sample, Shape, mixes, sample_of }
+import ./samples { Sample, Shape, sample_of }
 
 test "max_size refuses just what's larger, and changes nothing that fits" (seed: u32) {
   sample = sample_of(seed, each(Shape.all))
@@ -15,7 +15,7 @@ test "max_size refuses just what's larger, and changes nothing that fits" (seed:
   var unlimited = Budget(nodes, none)
   size = max(nodes.size, lay_out(nodes, edit unlimited).size)
 
-  for options in mixes() {
+  for options in sample.mixes(seed) {
     expect explain(derivation, goal, Options { ..options, max_size: size }).lines
       == explain(derivation, goal, options).lines
     expect explain(derivation, goal, Options { ..options, max_size: size - 1 }) fails :too_large(_)

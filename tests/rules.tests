@@ -1,7 +1,7 @@
 // Tries each rule in NOTES.md on random derivations, using only what a caller can see.
 
 import argument { Argument, Citation, Line, Options, Problem, Role, Span, explain }
-import ./samples { Premise, Sample, Shape, Step, mixes, sample_of }
+import ./samples { Premise, Sample, Shape, Step, sample_of }
 
 fn explained(sample: Sample, should_fold: Bool = true) -> Argument {
   sample.explained(Options { should_fold })
@@ -10,7 +10,7 @@ fn explained(sample: Sample, should_fold: Bool = true) -> Argument {
 fn arguments_of(seed: u32) -> List<Argument> {
   Shape.all.flat_map(shape => {
     sample = sample_of(seed, shape)
-    mixes().map(options => sample.explained(options))
+    sample.mixes(seed).map(options => sample.explained(options))
   })
 }
 
@@ -92,11 +92,10 @@ test "what any of the goal's facts gives is never derived" (seed: u32) {
 }
 
 test "folding leaves each line resting on the same facts, and accounts for each step" (seed: u32) {
-  options = each(mixes().filter(mix => mix.should_fold and not mix.facts_in_place))
-  for shape in Shape.all {
-    sample = sample_of(seed, shape)
+  sample = sample_of(seed, each(Shape.all))
+  for options in sample.mixes(seed).filter(mix => mix.should_fold and not mix.facts_in_place) {
     folded = sample.explained(options).lines
-    whole = explained(sample, false).lines
+    whole = sample.explained(Options { should_fold: false, lemmas: options.lemmas }).lines
     before = facts_by_line(whole)
     expect facts_by_line(folded).all(entry => before.has(entry))
     expect (folded.map(line => copy line.step) + folded.flat_map(line => line.folded)).sorted()
@@ -119,7 +118,7 @@ test "the goal keeps every fact if steps are supplied twice, under different ids
 
 test "the goal is last and outside every block, and every other line is used" (seed: u32) {
   sample = sample_of(seed, each(Shape.all))
-  lines = sample.explained(each(mixes())).lines
+  lines = sample.explained(each(sample.mixes(seed))).lines
   last = lines.size - 1
   expect lines[last].statement == sample.steps[sample.goal()].statement and lines[last].depth == 0
 
@@ -135,7 +134,7 @@ test "the goal is last and outside every block, and every other line is used" (s
 
 test "a line is only inside a block if it depends on that block's assumptions" (seed: u32) {
   sample = sample_of(seed, each(Shape.all))
-  for options in mixes() {
+  for options in sample.mixes(seed) {
     lines = sample.explained(options).lines
     for at, found in grounds(lines) {
       line = lines[at]
@@ -151,7 +150,7 @@ test "a line is only inside a block if it depends on that block's assumptions" (
 test "the goal leads back to the same facts with any mix of options" (seed: u32) {
   sample = sample_of(seed, each(Shape.all))
   plain = facts_by_line(explained(sample).lines)
-  for options in mixes() {
+  for options in sample.mixes(seed) {
     expect facts_by_line(sample.explained(options).lines).last() == plain.last()
   }
 }
@@ -238,7 +237,7 @@ fn conclusions(lines: [Line]) -> List<(Line, List<Meaning>)> {
 
 test "facts in place change no conclusion, nor its order, its depth or what it cites" (seed: u32) {
   sample = sample_of(seed, each(Shape.all))
-  for options in mixes().filter(mix => mix.facts_in_place) {
+  for options in sample.mixes(seed).filter(mix => mix.facts_in_place) {
     expect conclusions(sample.explained(options).lines)
       == conclusions(sample.explained(Options { ..options, facts_in_place: false }).lines)
   }
@@ -254,7 +253,7 @@ fn cited_assumptions(lines: [Line], line: Line) -> Set<Meaning> {
 // statement's derivations is shown, no fact that it needs can be missing.
 test "folded, each line cites all that its steps relied on, and gives only real facts" (seed: u32) {
   sample = sample_of(seed, each(Shape.all))
-  lines = sample.explained(each(mixes())).lines
+  lines = sample.explained(each(sample.mixes(seed))).lines
   facts = sample.used_facts()
   for line in lines {
     if line.role is :recalled { continue }
@@ -477,7 +476,7 @@ test "reminders are of just the lines that are far enough back, and change nothi
 ) {
   sample = sample_of(seed, each(Shape.all))
   distance = seed % 6
-  for options in mixes() {
+  for options in sample.mixes(seed) {
     plain = sample.explained(options)
     reminded = sample.explained(Options { ..options, remind_beyond: distance })
     expect reminded.lines == plain.lines and reminded.outline() == plain.outline()

@@ -159,11 +159,22 @@ pub fn Sample.explained(self, options: Options) -> Argument {
 }
 
 // Returns each mix of the options that change an argument's lines.
-pub fn mixes() -> List<Options> {
-  [false, true].flat_map(facts_in_place => {
+pub fn Sample.mixes(self, seed: u32) -> List<Options> {
+  without_lemmas = [false, true].flat_map(facts_in_place => {
     [true, false].map(should_fold => Options { should_fold, facts_in_place })
       + [2, 3].map(max_citations => Options { max_citations, facts_in_place })
   })
+
+  lemmas = @lemmas(seed).map(at => "{at}")
+  without_lemmas + without_lemmas.map(options => Options { ..options, lemmas })
+}
+
+// Picks a few derived steps, which may be repeated, unused or dependent on an assumption.
+pub fn Sample.lemmas(self, seed: u32) -> List<Int> {
+  var rng = random.new(~seed)
+  derived = List.filled_by(@steps.size, at => at).filter(at => @steps[at].kind is :plain | :routine)
+  if derived.is_empty() { return [] }
+  List.filled_by(1 + rng.below(6), _ => derived[recent(edit rng, derived.size)])
 }
 
 fn block_of(premise: Premise) -> Block {

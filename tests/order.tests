@@ -1,0 +1,116 @@
+// Tries the order that `lemmas` gives on random derivations, using only what a caller can see.
+
+import argument { Line, Options, explain }
+import ./samples { Sample, Shape, sample_of }
+
+fn unfolded(sample: Sample, goal: Int, lemmas: List<Int> = []) -> List<Line> {
+  options = Options { should_fold: false, lemmas: lemmas.map(at => "{at}") }
+  explain(sample.derivation(), "{goal}", options).lines.map(line => Line { ..line, number: none })
+}
+
+fn outer_statements(lines: [Line]) -> List<Text> {
+  lines.filter(line => line.depth == 0).map(line => copy line.statement)
+}
+
+fn derives(line: Line, statement: Str) -> Bool {
+  line.role is :derived(_) and line.statement == statement
+}
+
+// Returns this line, and all that its citations lead to, with the whole of each block.
+fn needed_by(lines: [Line], last: Int) -> Set<Int> {
+  var needed = Set<Int>()
+  needed.add(last)
+  for at in reverse 0..=last {
+    if not needed.has(at) { continue }
+    for citation in lines[at].cites {
+      match citation {
+        :line(cited) => needed.put(cited)
+        :block(span) => for inside in span.first..=span.last { needed.put(inside) }
+      }
+    }
+  }
+
+  needed
+}
+
+test "the argument is each lemma's own in turn, and then the goal's, without what's been shown" (
+  seed: u32,
+) {
+  sample = sample_of(seed, :all_different)
+  goal = sample.goal()
+  lemmas = sample.lemmas(seed).filter(at => sample.open_assumptions(at).is_empty())
+  used = lemmas.filter(at => at == goal or sample.support(goal).has(at))
+  parts = (used + [goal]).map(at => unfolded(sample, at))
+
+  lines = unfolded(sample, goal, lemmas)
+  expect lines[..parts[0].size] == parts[0] and lines.size == unfolded(sample, goal).size
+  expect outer_statements(lines) == Set.of(parts.flat_map(part => outer_statements(part))).keys()
+
+  // It makes no difference which copy is named, if each step is supplied twice.
+  copies = lemmas.map(at => 2 * at + (at + seed) % 2)
+  expect outer_statements(unfolded(sample.doubled(seed), 2 * goal, copies))
+    == outer_statements(lines)
+}
+
+test "only what the first lemma and its block need comes before it" (seed: u32) {
+  sample = sample_of(seed, :all_different)
+  usual = unfolded(sample, sample.goal())
+  for lemma, step in sample.steps {
+    usual_place = usual.find_where(line => derives(line, step.statement)) else continue
+    lines = unfolded(sample, sample.goal(), [lemma] + sample.lemmas(seed))
+    place = lines.find_where(line => derives(line, step.statement)) else panic("it's still shown")
+    expect place <= usual_place
+
+    var outer_end = place, inner_start = place
+    for citation in lines.flat_map(line => line.cites) {
+      if citation is :block(span) and span.first <= place <= span.last {
+        outer_end = max(outer_end, span.last)
+        if lines[span.first].depth == lines[place].depth { inner_start = span.first }
+      }
+    }
+
+    for at in 0..place {
+      expect lines[at].role is :assumed | :also_assumed
+        or needed_by(lines, if at < inner_start { outer_end } else { place }).has(at)
+    }
+  }
+}
+
+test "a lemma outside every block only waits if a block above derives something again" (seed: u32) {
+  sample = sample_of(seed, each(Shape.all))
+  for usual in unfolded(sample, sample.goal()) {
+    if usual.depth > 0 or usual.role is :given { continue }
+    lines = sample.explained(Options { should_fold: false, lemmas: [usual.step] }).lines
+    place = lines.find_last_where(line => derives(line, usual.statement)) else panic("it's shown")
+    needed = needed_by(lines, place)
+    expect lines[place].depth == 0
+    expect needed.size == place + 1 or needed.any(at => {
+      any above in 0..at {
+        not needed.has(above) and lines[above].statement == lines[at].statement
+      }
+    })
+  }
+}
+
+test "no lemma is folded or lost" (seed: u32) {
+  sample = sample_of(seed, each(Shape.all))
+  usual = unfolded(sample, sample.goal())
+  named = sample.lemmas(seed).map(at => copy sample.steps[at].statement)
+  for options in sample.mixes(seed).filter(mix => not mix.lemmas.is_empty()) {
+    lines = sample.explained(options).lines
+    expect not lines.any(line => line.folded.any(id => options.lemmas.has(id)))
+    for statement in named {
+      expect lines.any(line => derives(line, statement))
+        == usual.any(line => derives(line, statement))
+    }
+  }
+}
+
+test "nothing moves if the goal is listed first, or if ids are listed again" (seed: u32) {
+  sample = sample_of(seed, each(Shape.all))
+  goal = sample.goal()
+  lemmas = sample.lemmas(seed)
+  expect unfolded(sample, goal, lemmas + lemmas.reversed()) == unfolded(sample, goal, lemmas)
+  expect sample.steps[goal].kind is :fact
+    or unfolded(sample, goal, [goal] + lemmas) == unfolded(sample, goal)
+}
