@@ -29,6 +29,20 @@ fn main() {
   check("a chain with a high limit", chain(size, "routine"), size + 3, roomy)
   check("a chain of diamonds with a high limit", diamond_chain(size), size + 3, roomy)
 
+  // The chain's last step is among these.
+  named = Options { lemmas: List.filled_by(1_000, i => "s{size - i * size / 1_000}") }
+  named_count = Set.of(named.lemmas).size
+  rising = Options { ..readable, lemmas: named.lemmas.reversed() }
+  check("a chain with lemmas", chain(size, "plain"), 2 * size + 2, rising)
+  check("a routine chain with lemmas", chain(size, "routine"), size + 2 + named_count, named)
+
+  in_blocks = Options { lemmas: List.filled_by(size, i => "c{i + 1}") }
+  check("a lemma in every block", learned_clauses(size), 3 * size + 2, in_blocks)
+
+  pairs = size / 8
+  rederived = Options { lemmas: List.filled_by(2 * pairs, i => "l{i}") }
+  check("lemmas that blocks derive too", derived_twice(2 * pairs), 7 * pairs + 3, rederived)
+
   // Without a limit, the first would have more than 2^60 lines, the second would take quadratic
   // time, and the third quadratic memory.
   check_refused("doubling blocks", doubling(60), size)
@@ -159,6 +173,22 @@ fn learned_clauses(size: Int) -> Derivation {
   }
 
   derivation.step("goal", "G", "plain", ["s{size}"])
+  derivation
+}
+
+// Each lemma is derived in a block first. In every other one, that's the only use of a fact.
+fn derived_twice(count: Int) -> Derivation {
+  var derivation = started(), blocks = List<Block>()
+  for i in 0..count {
+    derivation.fact("f{i}", "F{i}")
+    derivation.assumption("a{i}", "A{i}")
+    derivation.step("early{i}", "L{i}", "plain", ["a{i}", if i % 2 == 0 { "f{i}" } else { "s0" }])
+    derivation.step("l{i}", "L{i}", "plain", ["s0"])
+    blocks.push(Block { assuming: ["a{i}"], shows: "early{i}" })
+  }
+
+  derivation.step("cases", "C", "plain", blocks: blocks)
+  derivation.step("goal", "G", "plain", ["cases"] + List.filled_by(count, i => "l{i}"))
   derivation
 }
 
