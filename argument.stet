@@ -6,6 +6,7 @@ import ./src/arranging { arrange, unfolded }
 import ./src/derivation as derivations
 import ./src/ending { ends_with_goal }
 import ./src/facts { numbering_keeps_fact, shows_fact, uses_fact }
+import ./src/lemmas { is_conclusion }
 import ./src/limiting { keeps_limit }
 import ./src/line
 import ./src/numbering { is_well_numbered, number_lines }
@@ -51,6 +52,11 @@ pub fn explain(derivation: Derivation, goal: Str, options: Options = Options {})
   // No line with a step folded into it cites more than the limit.
   claim if succeeds and options.max_citations is some(limit) {
     every shown in result.lines { shown.folded.size == 0 or shown.cites.size <= limit }
+  }
+
+  // Sound reasoning is refused just if a lemma names a fact, an assumption or nothing.
+  claim if unfolded(derivation, goal, options.max_size) succeeds {
+    succeeds == every id in options.lemmas { is_conclusion(derivation, id) }
   }
 
   var lines = write_lines(derivation, arrange(derivation, goal, options))

@@ -2,7 +2,7 @@
 
 import ./budget { Budget }
 import ./derivation { Derivation }
-import ./facts { uses_fact }
+import ./facts { check_same_facts, uses_fact }
 import ./folding { fold_routine }
 import ./giving { give_facts_in_place }
 import ./layout { Refusal }
@@ -47,7 +47,9 @@ pub fn arrange(derivation: Derivation, goal: Str, options: Options) -> List<Node
   var layout = unfolded(derivation, goal, options.max_size)
   check_lemmas(derivation, options.lemmas)
   if not options.lemmas.is_empty() {
-    layout = open_with_lemmas(derivation, options.lemmas, layout, options.max_size)
+    opened = open_with_lemmas(derivation, options.lemmas, layout, options.max_size)
+    if not check_same_facts(layout, opened) { panic("a lemma waits if a fact would be lost") }
+    layout = opened
   }
 
   if options.should_fold {

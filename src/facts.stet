@@ -32,6 +32,45 @@ pub spec fn uses_fact(derivation: Derivation, nodes: [Node], at: Int, fact: Str)
   }
 }
 
+// Says whether the goals of two layouts rest on the same facts.
+pub fn check_same_facts(one: [Node], other: [Node]) -> Bool {
+  claim if result {
+    every fact: Size {
+      rests_on(one, one.size - 1, fact) == rests_on(other, other.size - 1, fact)
+    }
+  }
+
+  facts_used(one) == facts_used(other)
+}
+
+fn facts_used(nodes: [Node]) -> Set<Size> {
+  claim every fact: Size { result.has(fact) == rests_on(nodes, nodes.size - 1, fact) }
+
+  var facts = Set<Size>(), is_used = List.filled_by(nodes.size, at => at == nodes.size - 1)
+  for at, node in reverse nodes {
+    invariant every fact: Size {
+      rests_on(nodes, nodes.size - 1, fact)
+        == (facts.has(fact) or is_ahead(nodes, is_used, at, fact))
+    }
+
+    if not is_used[at] { continue }
+    if node.kind is :fact { facts.add(node.step) } else { mark_all(edit is_used, node.premises) }
+  }
+
+  facts
+}
+
+fn mark_all(edit marks: [Bool], positions: [Size]) {
+  claim every at, is_marked in marks { is_marked == ((old marks)[at] or positions.has(at)) }
+
+  for at in positions { marks[at] = true }
+}
+
+// One of the first `count` nodes is used, and rests on the fact.
+spec fn is_ahead(nodes: [Node], is_used: [Bool], count: Int, fact: Int) -> Bool {
+  any at in 0..count { is_used[at] and rests_on(nodes, at, fact) }
+}
+
 pub proof fn numbering_keeps_fact(before: [Line], after: [Line], at: Int, fact: Str) {
   require after.size == before.size
   require every each, line in after { line == Line { ..before[each], number: line.number } }
