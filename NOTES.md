@@ -68,7 +68,7 @@
 - A named step has a line of its own, even if it's routine, and other steps may be folded into it. It's worded like any other conclusion. Numbers, folding, facts and the other options go by the new order.
 - An id that names a fact, an assumption or nothing is refused as `not_a_conclusion`, with the first such id. Every other problem comes ahead of that.
 - If a named step isn't shown, the id stands for the shown steps that derive its statement. If there are none, as when the goal doesn't use it or a fact gives it, the id has no effect, and its step isn't checked.
-- A lemma that depends on an assumption comes as early as it can in its block. The blocks around it come forward whole, after all that they need from outside.
+- A lemma that depends on an assumption comes as early as it can in its block. The blocks around it come forward whole, after all that they need from outside. A later lemma that they hold or need comes with them.
 - A lemma that's derived in several blocks has a line in each, as early as it can be there. Only the first of those blocks comes forward, and none does if the lemma has been shown by then, or is also derived outside every block.
 - If a conclusion or a block moves above a block that derives it too, that block cites it instead. Its own derivation is dropped, and the rest is laid out as if it had always cited the other.
 - But if that would lose a starting fact or another lemma, each derivation that leads to what would be lost stays, and what would have replaced it waits until that block has closed. If something would still be lost, or the merging outruns a fresh allowance of `max_size`'s work, no derivation is dropped, and they all wait.

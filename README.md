@@ -62,7 +62,7 @@ demo/main.stet is a larger example: a version conflict, with two cases that shar
 | `fact(id, statement)` | Adds a starting fact. |
 | `assumption(id, statement)` | Adds a temporary assumption. |
 | `step(id, statement, rule, premises, blocks)` | Adds a conclusion. Each `Block` closes its assumptions, so a proof by cases has one for each case. |
-| `explain(derivation, goal, options)` | Returns an `Argument`. It fails with a `Problem` if the goal's reasoning is circular, names something unknown or leaves an assumption open. |
+| `explain(derivation, goal, options)` | Returns an `Argument`. It fails with a `Problem` if the goal's reasoning is circular, names something unknown or leaves an assumption open, or if one of the `lemmas` isn't a derived step. |
 | `prose(width)`, `outline()` | Write the argument in English. Without a width, prose isn't wrapped. |
 | `lines` | Holds the argument as data (src/line.stet), for writing HTML or another language yourself. |
 
@@ -109,35 +109,70 @@ talks don't fit.
 
 `stet run demo/talks.stet -- 6` does the same for six talks in five slots.
 
+## Opening with your lemmas
+
+A conclusion normally turns up where it's first needed. To set out your key lemmas first, list their ids in `lemmas`:
+
+```stet
+var steps = Derivation()
+steps.rule("so", "")
+steps.fact("last", "n ends in 4")
+steps.fact("sum", "n's digits add up to 9")
+steps.step("two", "2 divides n", "so", ["last"])
+steps.step("three", "3 divides n", "so", ["sum"])
+steps.step("six", "6 divides n", "so", ["two", "three"])
+
+Console.print(argument.explain(steps, "six", argument.Options { lemmas: ["three"] }).outline())
+```
+
+```text
+   n's digits add up to 9  [given]
+1. 3 divides n  [from the line above]
+   n ends in 4  [given]
+   2 divides n  [from the line above]
+   6 divides n  [from 1 and the line above]
+```
+
+They come in the order listed, each straight after whatever it needs that isn't shown yet. Each has a line of its own, even if its rule is routine. An id that names a fact, an assumption or nothing fails with `not_a_conclusion`.
+
+The argument's other rules still hold, so:
+- A lemma that the goal doesn't use is left out.
+- One that depends on an assumption stays in its block. It comes first there, and the whole block moves forward.
+- If a conclusion has two derivations, naming the one that's dropped moves the one that's shown.
+- If an earlier block derives the same thing, it cites your lemma instead. But if that would lose a starting fact or another lemma, yours comes after that block. NOTES.md has the exact rule.
+
 ## Size
 
-A chain of a million steps, each with a new fact, takes a few seconds to explain and write both ways, with or without those three options. But some input is much slower. A step has to be repeated in each separate block whose assumption it depends on, so a small derivation can have an exponentially long argument. Blocks that are nested thousands deep can take quadratic memory: 1.4 GB at a depth of 10,000. And where one statement has different derivations, merging them can be contrived to take quadratic or even exponential time, though the argument is short.
+A chain of a million steps, each with a new fact, takes a few seconds to explain and write both ways, with or without those three options or a thousand lemmas. But some input is much slower. A step has to be repeated in each separate block whose assumption it depends on, so a small derivation can have an exponentially long argument. Blocks that are nested thousands deep can take quadratic memory: 1.4 GB at a depth of 10,000. And where one statement has different derivations, merging them can be contrived to take quadratic or even exponential time, though the argument is short.
 
 If you don't trust the input, pass `Options { max_size: 10_000 }`. Then `explain` fails with `too_large` if it would lay out more steps and blocks than that, or if nesting, repeating and merging them takes far more work than that size should (NOTES.md has the rule). At that limit, the contrived inputs that we tried took under two seconds, or five with four million premises. The worst case still grows with the square of the limit, so keep it modest. Limit the input's own size and the length of its statements too, since `max_size` doesn't, and each line has its own copy of its statement.
 
-`max_size` accepts the same input whatever the other options are, so it doesn't count what they add. `facts_in_place` can add a line for each premise, and `remind_beyond` a statement: 2,000 blocks that each use the same 2,000 facts fit that limit, and in place they make four million lines and take 1.5 GB. Where routine steps are shared, the time can also grow with `max_citations`, so keep that small too.
+`max_size` accepts the same input whatever the other options are, so it doesn't count what they add. `facts_in_place` can add a line for each premise, and `remind_beyond` a statement: 2,000 blocks that each use the same 2,000 facts fit that limit, and in place they make four million lines and take 1.5 GB. Where routine steps are shared, the time can also grow with `max_citations`, so keep that small too. If `lemmas` brings out repeats, merging them gets up to two more allowances of work, and beyond that the lemmas wait for their blocks.
 
 ## What's proved, checked and tested
 
 The proofs and checks are about the `lines` that `explain` returns. None is about the prose or the outline, or shows that `explain` returns at all.
 
 **Proved:**
-- No option hides a starting fact, or adds one: the goal's citations lead back to given lines with the same statements, with any mix of `should_fold`, `max_citations`, `facts_in_place` and `remind_beyond`. That the unfolded argument has the derivation's facts is only tested.
+- Apart from `lemmas`, which is checked below, no option hides a starting fact, or adds one: the goal's citations lead back to given lines with the same statements, with any mix of `should_fold`, `max_citations`, `facts_in_place` and `remind_beyond`. That the unfolded argument has the derivation's facts is only tested.
 - A line is numbered exactly when it's cited from anywhere but straight below, or begins or ends a cited block. A line still counts as straight below if all that's in between is facts that it cites too. The numbers count up from 1.
+- Reasoning that's accepted without `lemmas` is refused with it exactly when one of the ids names a fact, an assumption or nothing.
 
 **Checked on every call.** `explain` panics if a check fails, and it's proved that no `Argument` gets past them with one of these rules broken. That they never fail is only tested.
 - Each citation points to an earlier line whose assumptions are still in force, or to a whole closed block. Each assumption stands at the top of a block.
 - No line derives or gives a statement while an earlier line with that statement is in force. Folded steps have no lines, so for them that's only tested, on the unfolded argument.
 - The last line states the goal, outside every block. Its citations reach no assumption, except through the block that makes it.
 - No line that lists a folded step has more citations than `max_citations`. That each folded step is listed is only tested.
+- With any `lemmas`, the goal leads back to the same starting facts as with none.
 
 **Only tested,** on examples and on random derivations:
 - Each line cites just what its step and its folded steps relied on, and only the derivation's facts are given. Supplying a step twice loses no fact. A step with no premises is never folded, and a recalled line says what the line that it cites does.
 - Every step that's shown is used, no block is gone through again while it can be cited, and routine steps are folded wherever they can be.
 - `max_citations` changes no argument that's within it, and only shows a step that wouldn't fit its line, or that two lines then need. Where branches share nothing, it folds what a slow model does.
 - `facts_in_place` gives each fact where NOTES.md says, and moves no conclusion. `remind_beyond` repeats just the statements that are far enough back, and changes nothing else.
-- A conclusion is derived in a block only if it depends on one of that block's assumptions.
+- `lemmas` come as early as they can, in the order listed, and none is folded or lost. Where each statement has one derivation and no lemma depends on an assumption, the lines outside blocks come in a slow model's order. A refusal names the first bad id, and any other problem comes ahead of it.
+ if it depends on one of that block's assumptions.
 - Circular or incomplete reasoning is refused for a true reason, and sound reasoning is accepted.
 - Each line's statement, depth and citations can be read back from the outline and from the prose. Each line break in your words is written as a space, and wrapping changes only where rows end.
 - If no two steps state the same thing, nothing is laid out only to be dropped. Supplying steps twice lays out no more reasoning.
-- `max_size` refuses what's too large, and changes no argument that it accepts, whatever the other options are. test/large.stet tries it, and the package's speed, at 100,000 steps.
+- `max_size` refuses what's too large, and changes no argument that it accepts, whatever the other options are, unless `lemmas` uses up its allowance for merging. test/large.stet tries it, and the package's speed, at 100,000 steps.
