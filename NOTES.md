@@ -34,7 +34,7 @@
 - If a block makes an assumption whose id is already in force where the block is shown, steps cite the outer one, and aren't kept in the inner block for its sake.
 - A block whose conclusion is already known ends with a line that recalls it.
 - A block is cited by the numbers of its first and last lines.
-- A routine step is still shown if it's the goal, ends a block, has no premises, or is needed by two lines that are shown.
+- A routine step is still shown if it's the goal, ends a block, has no premises, is named in `lemmas`, or is needed by two lines that are shown.
 - An outline says how many steps were folded into a line, and prose doesn't.
 - Line breaks in a statement or a wording are written as spaces, including Unicode's other five (VT, FF, NEL, LS and PS). Nothing else is escaped.
 - Prose is only wrapped at a single space. Tabs and runs of spaces are kept as they are.

@@ -139,7 +139,7 @@ The argument's other rules still hold, so:
 - A lemma that the goal doesn't use is left out.
 - One that depends on an assumption stays in its block. It comes first there, and the whole block moves forward.
 - If a conclusion has two derivations, naming the one that's dropped moves the one that's shown.
-- If an earlier block derives the same thing, it cites your lemma instead. But if that would lose a starting fact or another lemma, yours comes after that block. NOTES.md has the exact rule.
+- If an earlier block derives the same thing, it cites your lemma instead. But if that would lose a starting fact or another lemma, yours comes after that block. Where several such blocks are involved, more lemmas may wait than strictly have to. NOTES.md has the exact rule.
 
 ## Size
 
@@ -170,7 +170,7 @@ The proofs and checks are about the `lines` that `explain` returns. None is abou
 - Every step that's shown is used, no block is gone through again while it can be cited, and routine steps are folded wherever they can be.
 - `max_citations` changes no argument that's within it, and only shows a step that wouldn't fit its line, or that two lines then need. Where branches share nothing, it folds what a slow model does.
 - `facts_in_place` gives each fact where NOTES.md says, and moves no conclusion. `remind_beyond` repeats just the statements that are far enough back, and changes nothing else.
-- `lemmas` come as early as they can, in the order listed, and none is folded or lost. Where each statement has one derivation and no lemma depends on an assumption, the lines outside blocks come in a slow model's order. A refusal names the first bad id, and any other problem comes ahead of it.
+- `lemmas` come where the section above says, in the order listed, and none is folded or lost. Where each statement has one derivation and no lemma depends on an assumption, the lines outside blocks come in a slow model's order. A refusal names the first bad id, and any other problem comes ahead of it.
  if it depends on one of that block's assumptions.
 - Circular or incomplete reasoning is refused for a true reason, and sound reasoning is accepted.
 - Each line's statement, depth and citations can be read back from the outline and from the prose. Each line break in your words is written as a space, and wrapping changes only where rows end.
