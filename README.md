@@ -153,10 +153,12 @@ If you don't trust the input, pass `Options { max_size: 10_000 }`. Then `explain
 
 The proofs and checks are about the `lines` that `explain` returns. None is about the prose or the outline, or shows that `explain` returns at all.
 
+The rules on starting facts compare an argument with the plain one, which has no folding and no lemmas. That the plain one has your derivation's facts is only tested. If a conclusion has two derivations, it may show just one, and leave out the facts that only the other needs.
+
 **Proved:**
-- Apart from `lemmas`, which is checked below, no option hides a starting fact, or adds one: the goal's citations lead back to given lines with the same statements, with any mix of `should_fold`, `max_citations`, `facts_in_place` and `remind_beyond`. That the unfolded argument has the derivation's facts is only tested.
-- A line is numbered exactly when it's cited from anywhere but straight below, or begins or ends a cited block. A line still counts as straight below if all that's in between is facts that it cites too. The numbers count up from 1.
-- Reasoning that's accepted without `lemmas` is refused with it exactly when one of the ids names a fact, an assumption or nothing.
+- Folding never hides a starting fact, or adds one. With any mix of `should_fold`, `max_citations`, `facts_in_place` and `remind_beyond`, the goal's citations lead back to the same facts.
+- A line is numbered exactly when it begins or ends a cited block, or is cited from anywhere but straight below. "Straight below" skips over facts that the lower line cites too. The numbers count up from 1.
+- Reasoning that's accepted without `lemmas` is refused with it exactly when one of the ids names a fact, an assumption or nothing. That your lemmas are shown, and where, is only tested.
 
 **Checked on every call.** `explain` panics if a check fails, and it's proved that no `Argument` gets past them with one of these rules broken. That they never fail is only tested.
 - Each citation points to an earlier line whose assumptions are still in force, or to a whole closed block. Each assumption stands at the top of a block.
@@ -170,8 +172,8 @@ The proofs and checks are about the `lines` that `explain` returns. None is abou
 - Every step that's shown is used, no block is gone through again while it can be cited, and routine steps are folded wherever they can be.
 - `max_citations` changes no argument that's within it, and only shows a step that wouldn't fit its line, or that two lines then need. Where branches share nothing, it folds what a slow model does.
 - `facts_in_place` gives each fact where NOTES.md says, and moves no conclusion. `remind_beyond` repeats just the statements that are far enough back, and changes nothing else.
-- `lemmas` come where the section above says, in the order listed, and none is folded or lost. Where each statement has one derivation and no lemma depends on an assumption, the lines outside blocks come in a slow model's order. A refusal names the first bad id, and any other problem comes ahead of it.
- if it depends on one of that block's assumptions.
+- `lemmas` come in the order listed, and none is folded. Where each statement has one derivation and no lemma depends on an assumption, the lines outside blocks come in a slow model's order. Where statements repeat, the tests ask less, and a lemma can be lost or come late (see REVIEWS.md). A refusal names the first bad id, and any other problem comes ahead of it.
+- A conclusion is derived in a block only if it depends on one of that block's assumptions.
 - Circular or incomplete reasoning is refused for a true reason, and sound reasoning is accepted.
 - Each line's statement, depth and citations can be read back from the outline and from the prose. Each line break in your words is written as a space, and wrapping changes only where rows end.
 - If no two steps state the same thing, nothing is laid out only to be dropped. Supplying steps twice lays out no more reasoning.
