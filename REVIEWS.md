@@ -65,3 +65,42 @@ README.md or NOTES.md names each of these, but they could hurt a user.
 - **One lemma can make a quick input take a minute.** The last input in tests/lemmas.tests, with 4,000 blocks in place of 100, takes 0.04 s with no lemmas and 56 s with X0. It's contrived, and no SAT search was slowed like that.
 - **`max_size` can cancel a lemma's move, with no warning.** For that input at 100 blocks, X0 is the first of 305 lines at a limit of 7,000, and the 403rd of 405 at 506. Should that fail as `too_large`?
 - **In an outline, a statement that starts with `| ` looks as if it's inside a block,** since nothing is escaped.
+
+## 2027-01-08, a second review, at 574d482
+
+One more bug, also in `lemmas`. It only affects the order, and needs no repeated statement. The code is the same as in the review above, and so is the notation.
+
+I read all the code, added the package to a separate project as README.md says, and tried:
+- Every list of up to three lemmas, on 3,000 small derivations with shared assumptions and no repeated statement. Among those 450,000 arguments, I looked for a list whose lemmas another list shows sooner. That found the bug and the first question below.
+- 100,000 derivations whose statements are truth tables, with mixed options. About 6% were refused by a tight `max_size`. In the rest, each conclusion truly followed from what it cites, no line was unused, no lemma was folded, and no routine step was shown that would have fitted.
+- Large input, with and without options and up to a thousand lemmas: SAT searches of 110,000 steps in four styles, 30,000 learned clauses, a grid of 360,000 routine steps, and a step with 200,000 routine premises. Each was explained in under 5 s.
+- A circle of a million steps, an assumption left open under a million, and statements that are just a Unicode space or line break. Each was rightly refused.
+
+### Bug 3: after a lemma that's inside a block, the next ones can come in the wrong order
+
+`E!; F!; A?; P < E; Q < F; L < A; Y < L P Q; G < A:Y`, with the lemmas L, Q and P, gives:
+
+```text
+   E  [given]
+1. P  [from the line above]
+   F  [given]
+2. Q  [from the line above]
+3. | A  [assumed]
+   | L  [from 3]
+4. | Y  [from 1, 2 and the line above]
+   G  [from 3-4]
+```
+
+P comes before Q, though Q is listed before it, and none of the three needs another.
+
+**The right answer** is F, Q, E, P and then the block. L is still the sixth line, and Q is the second. Rule 12 says that lemmas come as early as they can, in the order listed, and the ticket's only exception is a lemma that an earlier lemma needs. NOTES.md says that a later lemma which the block needs "comes with" it, but not that it loses its place in the list. If P and Q are derived from A, they do come as listed.
+
+Unnamed steps can get ahead in the same way. In `F!; A?; Q < F; L < A; Y < L W Q; G < A:Y`, let W end a chain of 1,000 steps. With the lemmas L and Q, Q is line 1,003. It could be line 2, and L would still be line 1,005.
+
+### For the owner to decide
+
+- **A lemma that two blocks derive can come far later than it has to.** NOTES.md says that only the first of those blocks comes forward, which can conflict with rule 12. In `A?; L < A; X < L W; Y < L; G < A:X A:Y`, with the same W, naming L leaves it at line 1,003, while naming Y puts L at line 2. Should the block that shows the lemmas soonest come forward?
+- **Blocks that aren't nested can take quadratic memory.** README.md's section on size doesn't warn of this, though a comment in test/large.stet mentions it. Take `S0!`, then `Ai?; Fi!; Ci < Ai Fi; Li < Ai:Ci; Si < S(i-1) Li Ai` for i from 1 to n, and `G < A1,…,An:Sn`. At n = 20,000, which is 100,000 steps, it takes 3.2 GB. At 40,000, I stopped it at 9.5 GB. If each small block has its own id for Ai, the argument reads the same, and 40,000 takes 0.2 GB.
+- **A search that caches its results is enough to meet the exponential case.** Take 20 two-way choices, where each subproblem depends on the last two. Its 120 steps become 4.2 million lines, in 7 s and 2.2 GB. README.md describes this growth, but only suggests `max_size` for input that you don't trust.
+- **Spaces and tabs are dropped at a statement's ends and beside its line breaks.** `"a  \n\n\tb"` is written as `a b`. NOTES.md only says that line breaks become spaces, and that tabs and runs of spaces are kept. It matters if a statement quotes text.
+- **`max_size` doesn't bound what `facts_in_place` adds,** as README.md says. Its example of 2,000 blocks passes a limit of 10,000, and gave four million lines in 1.4 GB.
