@@ -1,9 +1,7 @@
 # Notes
 
 ## Open questions
-- **Should a lemma that the goal doesn't use be refused?** Here it's accepted and left out, since rule 4 forbids showing it.
-- **Should a lemma that depends on an assumption bring its block forward?** It can't leave the block, so here the whole block comes early, with the lemma at its top.
-- **May `lemmas` change the starting facts?** Here rule 10 holds for it too. So naming a second derivation of a conclusion doesn't choose that derivation, and a lemma sometimes has to wait for a block that derives the same thing.
+None.
 
 ## Rules that must always hold
 1. Every citation points to an earlier line whose assumptions are still in force, or to a whole closed block.
@@ -67,8 +65,9 @@
 - A lemma that an earlier one needs comes where that one needs it. An id that's listed twice counts where it's first listed. The goal may be listed.
 - A named step has a line of its own, even if it's routine, and other steps may be folded into it. It's worded like any other conclusion. Numbers, folding, facts and the other options go by the new order.
 - An id that names a fact, an assumption or nothing is refused as `not_a_conclusion`, with the first such id. Every other problem comes ahead of that.
-- If a named step isn't shown, the id stands for the shown steps that derive its statement. If there are none, as when the goal doesn't use it or a fact gives it, the id has no effect, and its step isn't checked.
-- A lemma that depends on an assumption comes as early as it can in its block. The blocks around it come forward whole, after all that they need from outside. A later lemma that they hold or need comes with them.
+- Lemmas never change the starting facts, so naming a second derivation of a conclusion doesn't choose that derivation. If a named step isn't shown, the id stands for the shown steps that derive its statement.
+- A lemma that the goal doesn't use, or that a fact gives, is accepted and left out. Its step isn't checked.
+- A lemma that depends on an assumption brings its block forward, and comes as early as it can there. The blocks around it come forward whole, after all that they need from outside. A later lemma that they hold or need comes with them.
 - A lemma that's derived in several blocks has a line in each, as early as it can be there. Only the first of those blocks comes forward, and none does if the lemma has been shown by then, or is also derived outside every block.
 - If a conclusion or a block moves above a block that derives it too, that block cites it instead. Its own derivation is dropped, and the rest is laid out as if it had always cited the other.
 - But if that would lose a starting fact or another lemma, each derivation that leads to what would be lost stays, and what would have replaced it waits until that block has closed. If something would still be lost, or the merging outruns a fresh allowance of `max_size`'s work, no derivation is dropped, and they all wait.
