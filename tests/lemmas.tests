@@ -17,6 +17,22 @@ fn arranged(sketch: Str, lemmas: Str, options: Options = Options {}) -> Text {
   sketch_of(derivation, arrange(derivation, "G", naming(lemmas, options)))
 }
 
+// Lists an argument's lines by their steps, as in "F L [A, L recalled] G".
+fn listed(sketch: Str, lemmas: Str, options: Options = Options {}) -> Text {
+  var text = "", depth = 0
+  for line in explained(sketch, lemmas, options).lines {
+    outer_depth = if line.role is :assumed { line.depth - 1 } else { line.depth }
+    text.add("]".repeat(replace(edit depth, line.depth) - outer_depth))
+    text.add(match line.role {
+      :assumed => " [{line.step}"
+      :recalled => ", {line.statement} recalled"
+      else => " {line.step}"
+    })
+  }
+
+  text.trim_start()
+}
+
 const two_cases = "F1!; A?; B?; L < F1; X < A F1; Y < B L; G < A:X B:Y"
 
 test "the first id that names a fact, an assumption or nothing is refused" {
@@ -232,4 +248,25 @@ test "a lemma waits, and nothing is refused, if its merges are too tangled for m
   expect arranged(sketch, "X0").starts_with("X0() X1(X0) ")
   expect arranged(sketch, "X0", Options { max_size: 7_000 }) == arranged(sketch, "X0")
   expect arranged(sketch, "X0", Options { max_size: 506 }).ends_with(":L] X0() K(:L) G(K X0)")
+}
+
+test "a lemma that holds outright isn't given up for the same words under an assumption" {
+  sketch = "E!; F!; A?; B?; P' < B E; J < B:P'; P < F; L' < A P; K < A:L'; L < F; G < J K L"
+  expect listed(sketch, "P L").ends_with(" P [A L'] L J K G")
+}
+
+test "a lemma under one assumption isn't given up for the same words under another" {
+  sketch = "F!; A?; B?; P < A; L' < P; K < A:L'; P' < B; J < B:P'; L < F; G < K J L"
+  expect listed(sketch, "L P").contains("[A P L']")
+}
+
+test "a lemma that's derived both in a block and outright is still derived outright" {
+  sketch = "A?; X < A; Y < X; P < X; Q < A:P; Y' < P; Z < Y'; X' < Q; J < A:Y; K < A:Z; G < J X' K"
+  expect explained(sketch, each("", "P")).lines.any(line => line.step == "P" and line.depth == 0)
+}
+
+test "a routine step that stands in for a lemma in one block isn't folded" {
+  cases = "J < A,C:Y; L' < P; U < B:L'; P' ~ A; L < P'; Z < U L; K < A:Z"
+  sketch = "A?; B?; C?; P < A B; Y < B:P; {cases}; G < J K"
+  expect listed(sketch, "L P").starts_with("[A P' L ")
 }
