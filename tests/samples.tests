@@ -9,7 +9,7 @@ pub data Step { statement: Text, kind: Kind, premises: List<Premise> = [] }
 pub type Kind = fact | assumption | plain | routine
 pub data Premise { assuming: List<Int> = [], step: Int }
 
-pub type Shape = all_different | many_repeats | some_repeats | nested
+pub type Shape = all_different | many_repeats | some_repeats | nested | rederived
 
 // Returns a sound derivation.
 pub fn sample_of(seed: u32, shape: Shape) -> Sample {
@@ -18,6 +18,7 @@ pub fn sample_of(seed: u32, shape: Shape) -> Sample {
     :many_repeats => loose_sample(seed, 8)
     :some_repeats => loose_sample(seed, 24)
     :nested => nested_sample(seed)
+    :rederived => rederived_sample(seed)
   }
 }
 
@@ -113,6 +114,63 @@ fn Sample.add(
   statement = if is_repeat { copy @steps[rng.below(at)].statement } else { "s{at}" }
   @steps.push(Step { statement, kind, premises })
   at
+}
+
+// A few blocks each derive some of five statements, and later steps derive them outside. Facts are
+// scarce, so moving a lemma often brings out a repeat, and merging that often loses something.
+fn rederived_sample(seed: u32) -> Sample {
+  var rng = random.new(seed), sample = Sample { steps: [] }
+  var grounds = List.filled_by(3, _ => sample.add_unique(:fact))
+  outer = sample.add_unique(:assumption)
+  is_nested = rng.below(4) == 0
+  if is_nested { grounds.push(outer) }
+
+  var parts = List<Premise>()
+  for _ in 0..1 + rng.below(3) {
+    if not parts.is_empty() { grounds += sample.add_steps(edit rng, 1, grounds, grounds) }
+    assuming: List<Int> = [sample.add_unique(:assumption)]
+    inside = sample.add_steps(edit rng, 1 + rng.below(3), assuming, grounds)
+    used = inside.last_items(1 + rng.below(2)).map(step => Premise { step })
+    block = Premise { assuming, step: sample.add_unique(:plain, used) }
+    parts.push(Premise { step: sample.add_unique(:plain, [block]) })
+  }
+
+  outside = sample.add_steps(edit rng, 2 + rng.below(3), grounds, grounds)
+  whole = sample.add_unique(:plain, parts + outside.map(step => Premise { step }))
+  if is_nested {
+    _ = sample.add_unique(:plain, [Premise { assuming: [outer], step: whole }])
+  }
+
+  sample
+}
+
+// Adds steps that state different things. Each is from a known step, and perhaps one of the
+// grounds.
+fn Sample.add_steps(
+  edit self,
+  edit rng: random.Rng,
+  count: Int,
+  take known: List<Int>,
+  grounds: [Int],
+) -> List<Int> {
+  var statements = List.filled_by(5, at => "s{at}")
+  rng.shuffle(edit statements)
+  for statement in statements[..count] {
+    var premises: List<Premise> = [Premise { step: known[recent(edit rng, known.size)] }]
+    if rng.below(2) == 0 {
+      premises.push(Premise { step: grounds[recent(edit rng, grounds.size)] })
+    }
+
+    known.push(@steps.size)
+    @steps.push(Step { statement, kind: kind_for(1 + rng.below(3)), premises })
+  }
+
+  known.last_items(count)
+}
+
+fn Sample.add_unique(edit self, kind: Kind, take premises: List<Premise> = []) -> Int {
+  @steps.push(Step { statement: "t{@steps.size}", kind, premises })
+  @steps.size - 1
 }
 
 // Returns this sample with each step supplied twice, and each premise naming either copy. An
