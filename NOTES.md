@@ -17,6 +17,7 @@ None.
 11. `max_citations`, `facts_in_place` and `remind_beyond` are off by default, and change no answer while they're off.
 12. My lemmas come as early as they can, taken in the order that I list them.
 13. With no lemmas named, every answer is as before.
+14. Naming lemmas never loses one that the argument derives without them.
 
 ## Other rules
 - Only exactly equal statements are one conclusion. Two that differ just in their line breaks are two, though they're printed alike.
@@ -70,4 +71,5 @@ None.
 - A lemma that depends on an assumption brings its block forward, and comes as early as it can there. The blocks around it come forward whole, after all that they need from outside. A later lemma that they hold or need comes with them.
 - A lemma that's derived in several blocks has a line in each, as early as it can be there. Only the first of those blocks comes forward, and none does if the lemma has been shown by then, or is also derived outside every block.
 - If a conclusion or a block moves above a block that derives it too, that block cites it instead. Its own derivation is dropped, and the rest is laid out as if it had always cited the other.
-- But if that would lose a starting fact or another lemma, each derivation that leads to what would be lost stays, and what would have replaced it waits until that block has closed. If something would still be lost, or the merging outruns a fresh allowance of `max_size`'s work, no derivation is dropped, and they all wait.
+- A lemma is lost unless, wherever the unfolded argument without `lemmas` derives it, its statement is still derived under those assumptions, some of them or none. Assumptions go by their statements here. A step that stands in for a lemma in this way isn't folded.
+- If a move would lose a starting fact or another lemma, each derivation that leads to what would be lost stays, and what would have replaced it waits until that block has closed. If something would still be lost, or the merging outruns a fresh allowance of `max_size`'s work, no derivation is dropped, and they all wait.

@@ -2,13 +2,15 @@
 
 import ./layout { reading_rank }
 import ./lemmas { Lemma }
-import ./node { Node, block_openers, reordered }
+import ./node { Node, homes_of, reordered }
 
 // A node that moves above a block makes a repeat of any node inside that derives the same thing. If
 // that one `must_stay`, the node waits for the block instead.
 pub fn advance_lemmas(layout: [Node], lemmas: [Lemma], must_stay: fn(Node) -> Bool) -> List<Node> {
   goal = layout.size - 1
-  homes = homes_of(layout)
+
+  // The goal stands for the whole argument.
+  homes = homes_of(layout).map(home => Size(min(home, goal)))
   var advancer = Advancer {
     layout,
     lemmas,
@@ -97,19 +99,6 @@ fn Advancer.visit(edit self, visit: Visit) {
     @plan_leads(at, rank)
     for node in reverse assumed { @tasks.push(:visit(Visit { node, rank })) }
   }
-}
-
-// Returns the block that each node is directly inside. The goal stands for the whole argument.
-fn homes_of(layout: [Node]) -> List<Size> {
-  opens_block = block_openers(layout)
-  var homes = List<Size>.filled(layout.size, 0), home: Size = layout.size - 1
-  for at, node in reverse layout {
-    homes[at] = home
-    if node.kind is :block(_) { home = at }
-    if opens_block[at] { home = homes[home] }
-  }
-
-  homes
 }
 
 // Returns, by node, the earlier blocks beside it that hold a derivation of it which must stay.

@@ -6,7 +6,7 @@ import ./facts { check_same_facts, uses_fact }
 import ./folding { fold_routine }
 import ./giving { give_facts_in_place }
 import ./layout { Refusal }
-import ./lemmas { check_lemmas, find_lemmas }
+import ./lemmas { check_lemmas, find_lemmas, stand_ins }
 import ./merging { lay_out_merged }
 import ./node { Node, drop_repeated_premises }
 import ./opening { open_with_lemmas }
@@ -46,16 +46,17 @@ pub fn arrange(derivation: Derivation, goal: Str, options: Options) -> List<Node
 
   var layout = unfolded(derivation, goal, options.max_size)
   check_lemmas(derivation, options.lemmas)
+  var named = List<Size>()
   if not options.lemmas.is_empty() {
     opened = open_with_lemmas(derivation, options.lemmas, layout, options.max_size)
     if not check_same_facts(layout, opened) { panic("a lemma waits if a fact would be lost") }
+    lemmas = find_lemmas(derivation, options.lemmas, layout)
+    named = find_lemmas(derivation, options.lemmas, opened).flat_map(lemma => lemma.nodes)
+      + stand_ins(lemmas, layout, opened).filter_map((_, stand_in) => stand_in)
     layout = opened
   }
 
-  if options.should_fold {
-    named = find_lemmas(derivation, options.lemmas, layout).flat_map(lemma => lemma.nodes)
-    layout = fold_routine(layout, named, options.max_citations)
-  }
+  if options.should_fold { layout = fold_routine(layout, named, options.max_citations) }
 
   if options.facts_in_place { layout = give_facts_in_place(layout) }
   layout

@@ -7,7 +7,7 @@ import ./advancing { advance_lemmas }
 import ./budget { Budget }
 import ./derivation { Derivation }
 import ./layout { Refusal }
-import ./lemmas { find_lemmas }
+import ./lemmas { find_lemmas, stand_ins }
 import ./merging { lay_out_merged, merge_repeats }
 import ./node { Node }
 
@@ -26,7 +26,7 @@ pub fn open_with_lemmas(
     }
 
     if opened.size == layout.size { return opened }
-    lost = essentials(derivation, ids, layout).difference(essentials(derivation, ids, opened))
+    lost = lost_statements(derivation, ids, layout, opened)
     if lost.is_empty() { return opened }
     kept_steps = steps_leading_to(layout, lost)
   }
@@ -52,15 +52,23 @@ fn advance_and_merge(
   }
 }
 
-// Returns the statements of the layout's facts and lemmas.
-fn essentials(derivation: Derivation, ids: [Text], layout: [Node]) -> Set<Size> {
-  lemmas = find_lemmas(derivation, ids, layout)
-  var statements = Set.of(lemmas.map(lemma => layout[lemma.nodes[0]].statement))
-  for node in layout {
-    if node.kind is :fact { statements.add(node.statement) }
+// Returns the statements of the facts and lemmas that `opened` has lost.
+fn lost_statements(
+  derivation: Derivation,
+  ids: [Text],
+  layout: [Node],
+  opened: [Node],
+) -> Set<Size> {
+  var lost = facts_of(layout).difference(facts_of(opened))
+  for at, stand_in in stand_ins(find_lemmas(derivation, ids, layout), layout, opened) {
+    if stand_in is none { lost.add(layout[at].statement) }
   }
 
-  statements
+  lost
+}
+
+fn facts_of(layout: [Node]) -> Set<Size> {
+  Set.of(layout.filter(node => node.kind is :fact).map(node => node.statement))
 }
 
 // Returns the steps that give or derive one of these statements, or rely on one that does.
