@@ -241,13 +241,29 @@ test "a lemma waits if a step that it frees would replace the only use of a fact
     == "F [ A L'(A) X'(L') :X'] L(F) K(:X') E X(E) G(K L X)"
 }
 
-test "a lemma waits, and nothing is refused, if its merges are too tangled for max_size" {
+// Merging X0 frees X1 from its block, merging that frees X2, and so on.
+fn cascade() -> Text {
   steps = List.filled_by(100, i => "A{i}?; X{i}' < A{i}; X{i + 1} < X{i}'; C{i} < X{i + 1} A{i} O")
   blocks = List.filled_by(100, i => "A{i}:C{i}").reversed().join(" ")
-  sketch = "X0 <; O?; {steps.join("; ")}; L < {blocks}; K < O:L; G < K X0"
-  expect arranged(sketch, "X0").starts_with("X0() X1(X0) ")
-  expect arranged(sketch, "X0", Options { max_size: 7_000 }) == arranged(sketch, "X0")
-  expect arranged(sketch, "X0", Options { max_size: 506 }).ends_with(":L] X0() K(:L) G(K X0)")
+  "X0 <; O?; {steps.join("; ")}; L < {blocks}; K < O:L; G < K X0"
+}
+
+test "max_size doesn't cancel a lemma's move" {
+  whole = explained(cascade(), "X0")
+  expect arranged(cascade(), "X0").starts_with("X0() X1(X0) ") and whole.lines.size == 305
+  expect explained(cascade(), "X0", Options { max_size: 7_000 }) == whole
+
+  limited = explained(cascade(), "X0", Options { max_size: each(506, 2_000) }) catch :too_large(_) {
+    return
+  }
+
+  expect limited == whole
+}
+
+test "a bad lemma is reported ahead of having too little work to place the others" {
+  expect explained(cascade(), "", Options { max_size: 506 }) succeeds
+  expect explained(cascade(), "", Options { max_size: 505 }) fails :too_large(505)
+  expect explained(cascade(), "X0 O", Options { max_size: 506 }) fails :not_a_conclusion("O")
 }
 
 test "a lemma that holds outright isn't given up for the same words under an assumption" {
