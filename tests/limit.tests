@@ -1,10 +1,12 @@
-// Tries max_size on random derivations, none of which should run out of work before it's too large.
+// Tries max_size on random derivations. Only the tangled ones should run out of work before they're
+// too large.
 
 import argument { Options, explain }
 import /src/arranging { unfolded }
 import /src/budget { Budget }
 import /src/layout { lay_out }
 import /src/resolving { resolve }
+import /src/sketching { derivation_of }
 import ./samples { Sample, Shape, sample_of }
 
 test "max_size refuses just what's larger, and changes nothing that fits" (seed: u32) {
@@ -41,4 +43,34 @@ fn reasoning_laid_out(sample: Sample) -> Int {
 test "no more reasoning is laid out if steps are supplied twice" (seed: u32) {
   sample = sample_of(seed, each(Shape.all))
   expect reasoning_laid_out(sample.doubled(seed)) == reasoning_laid_out(sample)
+}
+
+// Moving X0 either frees X1 from a block, or has to wait for a block that needs X1, and so on.
+type Link = frees | waits
+
+fn tangle(link: Link, count: Int) -> Text {
+  steps = List.filled_by(count, i => match link {
+    :frees => "A{i}?; X{i}' < A{i}; X{i + 1} ~ X{i}'; C{i} < X{i + 1} A{i} O"
+    :waits => "A{i}?; F{i}!; X{i + 1} <; X{i}' ~ A{i} F{i} X{i + 1}; C{i} < X{i}'"
+  })
+
+  blocks = List.filled_by(count, i => "A{i}:C{i}").reversed().join(" ")
+  "X0 <; O?; {steps.join("; ")}; L < {blocks}; K < O:L; G < K X0"
+}
+
+test "with any options, max_size either refuses the call or changes nothing" (
+  count: u8,
+  spare: u8,
+  should_fold: Bool,
+  facts_in_place: Bool,
+) {
+  derivation = derivation_of(tangle(each(Link.all), 1 + count % 60))
+  options = Options { should_fold, facts_in_place, lemmas: ["X0", "X{spare % (1 + count % 60)}"] }
+  limit = resolve(derivation, "G").size + spare
+  limited = explain(derivation, "G", Options { ..options, max_size: limit }) catch problem {
+    expect problem == :too_large(limit)
+    return
+  }
+
+  expect limited == explain(derivation, "G", options)
 }
