@@ -18,6 +18,7 @@ None.
 12. My lemmas come as early as they can, taken in the order that I list them.
 13. With no lemmas named, every answer is as before.
 14. Naming lemmas never loses one that the argument derives without them.
+15. With any options, `max_size` either refuses the call or changes nothing.
 
 ## Other rules
 - Only exactly equal statements are one conclusion. Two that differ just in their line breaks are two, though they're printed alike.
@@ -40,7 +41,7 @@ None.
 - `max_size` counts steps and blocks before repeats are merged and routine steps are folded. A repeat of what's already known counts as one, without its reasons. It has no default, and doesn't count text.
 - If the goal uses more steps and blocks than `max_size`, that's reported ahead of an open assumption.
 - `max_size` may refuse sound input that fits but is tangled, as `too_large`. All the rounds of merging together may lay out 16 times as many steps, blocks and premises as `max_size` plus the premises that the goal's reasoning has. They may look up assumptions 16 times as often as that, plus half the square of `max_size`.
-- `max_size` accepts and refuses the same input whatever the other options are, so it doesn't count a fact that's given again.
+- `max_size` accepts and refuses the same input whatever the other options are, so it doesn't count a fact that's given again. The one exception is that lemmas which bring out repeats get a fresh allowance of work, and the call is refused as `too_large` if they outrun it. Lemmas that bring out no repeat never cause that.
 
 ### `max_citations`
 - A line's citations are the different lines and blocks that it cites, numbered or not. A block counts as one.
@@ -65,11 +66,11 @@ None.
 - The argument opens with the named conclusions, in the order listed. Each comes straight after whatever it needs that isn't shown yet, in the order that this would have if the lemma were the goal. The other conclusions follow in their usual order.
 - A lemma that an earlier one needs comes where that one needs it. An id that's listed twice counts where it's first listed. The goal may be listed.
 - A named step has a line of its own, even if it's routine, and other steps may be folded into it. It's worded like any other conclusion. Numbers, folding, facts and the other options go by the new order.
-- An id that names a fact, an assumption or nothing is refused as `not_a_conclusion`, with the first such id. Every other problem comes ahead of that.
+- An id that names a fact, an assumption or nothing is refused as `not_a_conclusion`, with the first such id. Every other problem comes ahead of that, except having too little work to place the lemmas.
 - Lemmas never change the starting facts, so naming a second derivation of a conclusion doesn't choose that derivation. If a named step isn't shown, the id stands for the shown steps that derive its statement.
 - A lemma that the goal doesn't use, or that a fact gives, is accepted and left out. Its step isn't checked.
 - A lemma that depends on an assumption brings its block forward, and comes as early as it can there. The blocks around it come forward whole, after all that they need from outside. A later lemma that they hold or need comes with them.
 - A lemma that's derived in several blocks has a line in each, as early as it can be there. Only the first of those blocks comes forward, and none does if the lemma has been shown by then, or is also derived outside every block.
 - If a conclusion or a block moves above a block that derives it too, that block cites it instead. Its own derivation is dropped, and the rest is laid out as if it had always cited the other.
 - A lemma is lost unless, wherever the unfolded argument without `lemmas` derives it, its statement is still derived under those assumptions, some of them or none. Assumptions go by their statements here. A step that stands in for a lemma in this way isn't folded.
-- If a move would lose a starting fact or another lemma, each derivation that leads to what would be lost stays, and what would have replaced it waits until that block has closed. If something would still be lost, or the merging outruns a fresh allowance of `max_size`'s work, no derivation is dropped, and they all wait.
+- If a move would lose a starting fact or another lemma, each derivation that leads to what would be lost stays, and what would have replaced it waits until that block has closed. If something would still be lost, no derivation is dropped, and they all wait.

@@ -147,7 +147,7 @@ A chain of a million steps, each with a new fact, takes a few seconds to explain
 
 If you don't trust the input, pass `Options { max_size: 10_000 }`. Then `explain` fails with `too_large` if it would lay out more steps and blocks than that, or if nesting, repeating and merging them takes far more work than that size should (NOTES.md has the rule). At that limit, the contrived inputs that we tried took under two seconds, or five with four million premises. The worst case still grows with the square of the limit, so keep it modest. Limit the input's own size and the length of its statements too, since `max_size` doesn't, and each line has its own copy of its statement.
 
-`max_size` accepts the same input whatever the other options are, so it doesn't count what they add. `facts_in_place` can add a line for each premise, and `remind_beyond` a statement: 2,000 blocks that each use the same 2,000 facts fit that limit, and in place they make four million lines and take 1.5 GB. Where routine steps are shared, the time can also grow with `max_citations`, so keep that small too. If `lemmas` brings out repeats, merging them gets up to two more allowances of work, and beyond that the lemmas wait for their blocks.
+`max_size` either refuses a call or changes nothing. It doesn't count what the other options add. `facts_in_place` can add a line for each premise, and `remind_beyond` a statement: 2,000 blocks that each use the same 2,000 facts fit that limit, and in place they make four million lines and take 1.5 GB. Where routine steps are shared, the time can also grow with `max_citations`, so keep that small too. If `lemmas` brings out repeats, merging them has its own allowance of work, and beyond that the call fails with `too_large`. That's the only way that another option changes what `max_size` accepts.
 
 ## What's proved, checked and tested
 
@@ -158,7 +158,7 @@ The rules on starting facts compare an argument with the plain one, which has no
 **Proved:**
 - Folding never hides a starting fact, or adds one. With any mix of `should_fold`, `max_citations`, `facts_in_place` and `remind_beyond`, the goal's citations lead back to the same facts.
 - A line is numbered exactly when it begins or ends a cited block, or is cited from anywhere but straight below. "Straight below" skips over facts that the lower line cites too. The numbers count up from 1.
-- Reasoning that's accepted without `lemmas` is refused with it exactly when one of the ids names a fact, an assumption or nothing. That your lemmas are shown, and where, is only tested.
+- Reasoning that's accepted without `lemmas` fails with `not_a_conclusion` exactly when one of the ids names a fact, an assumption or nothing. Otherwise it's accepted, unless you set `max_size` and it fails with `too_large`. That your lemmas are shown, and where, is only tested.
 
 **Checked on every call.** `explain` panics if a check fails, and it's proved that no `Argument` gets past them with one of these rules broken. That they never fail is only tested.
 - Each citation points to an earlier line whose assumptions are still in force, or to a whole closed block. Each assumption stands at the top of a block.
@@ -177,4 +177,4 @@ The rules on starting facts compare an argument with the plain one, which has no
 - Circular or incomplete reasoning is refused for a true reason, and sound reasoning is accepted.
 - Each line's statement, depth and citations can be read back from the outline and from the prose. Each line break in your words is written as a space, and wrapping changes only where rows end.
 - If no two steps state the same thing, nothing is laid out only to be dropped. Supplying steps twice lays out no more reasoning.
-- `max_size` refuses what's too large, and changes no argument that it accepts, whatever the other options are, unless `lemmas` uses up its allowance for merging. test/large.stet tries it, and the package's speed, at 100,000 steps.
+- `max_size` refuses what's too large, and changes no argument that it accepts, whatever the other options are. test/large.stet tries it, and the package's speed, at 100,000 steps.

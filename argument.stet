@@ -54,9 +54,16 @@ pub fn explain(derivation: Derivation, goal: Str, options: Options = Options {})
     every shown in result.lines { shown.folded.size == 0 or shown.cites.size <= limit }
   }
 
-  // Sound reasoning is refused just if a lemma names a fact, an assumption or nothing.
+  // Sound reasoning is refused if a lemma names a fact, an assumption or nothing. Otherwise only
+  // max_size can refuse it, for the work of placing the lemmas.
   claim if unfolded(derivation, goal, options.max_size) succeeds {
-    succeeds == every id in options.lemmas { is_conclusion(derivation, id) }
+    if not every id in options.lemmas { is_conclusion(derivation, id) } {
+      fails :not_a_conclusion(_)
+    } else if options.max_size is some(limit) and not options.lemmas.is_empty() {
+      succeeds or fails :too_large(limit)
+    } else {
+      succeeds
+    }
   }
 
   var lines = write_lines(derivation, arrange(derivation, goal, options))

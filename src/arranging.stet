@@ -48,7 +48,10 @@ pub fn arrange(derivation: Derivation, goal: Str, options: Options) -> List<Node
   check_lemmas(derivation, options.lemmas)
   var named = List<Size>()
   if not options.lemmas.is_empty() {
-    opened = open_with_lemmas(derivation, options.lemmas, layout, options.max_size)
+    opened = open_with_lemmas(derivation, options.lemmas, layout, options.max_size) catch _ {
+      fail :too_large(options.max_size else panic("only max_size can refuse a lemma's move"))
+    }
+
     if not check_same_facts(layout, opened) { panic("a lemma waits if a fact would be lost") }
     lemmas = find_lemmas(derivation, options.lemmas, layout)
     named = find_lemmas(derivation, options.lemmas, opened).flat_map(lemma => lemma.nodes)

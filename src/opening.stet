@@ -16,15 +16,11 @@ pub fn open_with_lemmas(
   ids: [Text],
   layout: [Node],
   max_size: Size?,
-) -> List<Node> {
+) -> List<Node> fails Refusal {
   // The first try may drop any derivation, and the second keeps those that lead to what was lost.
   var kept_steps = Set<Size>()
   for _ in 0..2 {
-    opened = advance_and_merge(derivation, ids, layout, kept_steps, max_size) catch refusal {
-      if refusal is :too_large(_) { break }
-      panic("merging leaves no assumption open")
-    }
-
+    opened = advance_and_merge(derivation, ids, layout, kept_steps, max_size)
     if opened.size == layout.size { return opened }
     lost = lost_statements(derivation, ids, layout, opened)
     if lost.is_empty() { return opened }
