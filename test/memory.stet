@@ -1,0 +1,50 @@
+// Checks that memory grows in step with a derivation's size, where blocks share their assumptions'
+// ids. It's a script of its own, since only a whole process has a peak.
+
+import argument { Block, Derivation, explain }
+import unix
+
+// That's 1 GB for 40,000 assumptions.
+const bytes_per_assumption = 25_000
+
+fn main() {
+  // The smaller size goes first, so that quadratic growth fails before it fills the machine.
+  for count in [10_000, 40_000] { check("a chain", count, chain(count), 6 * count + 2) }
+}
+
+fn check(name: Str, count: Int, derivation: Derivation, line_count: Int) {
+  if explain(derivation, "G").lines.size != line_count {
+    panic("the argument has the wrong number of lines")
+  }
+
+  :ok(_, _, peak) = Process.resource_usage() else panic("the system reports a peak")
+  Console.print("{name}, with {count} assumptions: {peak / 1_000_000} MB so far")
+  if peak >= count * bytes_per_assumption { panic("that took too much memory") }
+}
+
+// Each assumption has a small block of its own, and the goal's block makes them all.
+fn with_blocks(count: Int, shows: Str) -> Derivation {
+  var derivation = Derivation()
+  derivation.rule("so", "")
+  derivation.fact("S0", "S0")
+  for i in 1..=count {
+    derivation.assumption("A{i}", "A{i}")
+    derivation.fact("F{i}", "F{i}")
+    derivation.step("C{i}", "C{i}", "so", ["A{i}", "F{i}"])
+    derivation.step("L{i}", "L{i}", "so", blocks: [Block { assuming: ["A{i}"], shows: "C{i}" }])
+  }
+
+  assuming = List.filled_by(count, i => "A{i + 1}")
+  derivation.step("G", "G", "so", blocks: [Block { assuming, shows }])
+  derivation
+}
+
+// Each step depends on one more assumption than the last.
+fn chain(count: Int) -> Derivation {
+  var derivation = with_blocks(count, "S{count}")
+  for i in 1..=count {
+    derivation.step("S{i}", "S{i}", "so", ["S{i - 1}", "L{i}", "A{i}"])
+  }
+
+  derivation
+}
