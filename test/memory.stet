@@ -9,7 +9,11 @@ const bytes_per_assumption = 25_000
 
 fn main() {
   // The smaller size goes first, so that quadratic growth fails before it fills the machine.
-  for count in [10_000, 40_000] { check("a chain", count, chain(count), 6 * count + 2) }
+  for count in [10_000, 40_000] {
+    check("a chain", count, chain(count), 6 * count + 2)
+    check("a fan", count, fan(count), 6 * count + 3)
+    check("a braid", count, braid(count), 7 * count + 3)
+  }
 }
 
 fn check(name: Str, count: Int, derivation: Derivation, line_count: Int) {
@@ -46,5 +50,27 @@ fn chain(count: Int) -> Derivation {
     derivation.step("S{i}", "S{i}", "so", ["S{i - 1}", "L{i}", "A{i}"])
   }
 
+  derivation
+}
+
+// Each step depends on the same half of the assumptions, and on its own.
+fn fan(count: Int) -> Derivation {
+  var derivation = with_blocks(count, "Z")
+  derivation.step("H", "H", "so", List.filled_by(count / 2, i => "A{2 * i + 1}"))
+  for i in 1..=count { derivation.step("S{i}", "S{i}", "so", ["H", "L{i}", "A{i}"]) }
+  derivation.step("Z", "Z", "so", List.filled_by(count, i => "S{i + 1}"))
+  derivation
+}
+
+// One chain takes in the odd assumptions and another the even ones, and they're joined at each
+// step.
+fn braid(count: Int) -> Derivation {
+  var derivation = with_blocks(count, "Z")
+  for i in 1..=count {
+    derivation.step("S{i}", "S{i}", "so", ["S{max(i - 2, 0)}", "L{i}", "A{i}"])
+    derivation.step("J{i}", "J{i}", "so", ["S{i - 1}", "S{i}"])
+  }
+
+  derivation.step("Z", "Z", "so", List.filled_by(count, i => "J{i + 1}"))
   derivation
 }
