@@ -3,48 +3,20 @@
 import ./budget { Budget }
 import ./layout { Refusal }
 import ./node { Node }
-
-// A set of assumptions, by their nodes. Most nodes depend on just what one of their premises does,
-// so copies share their memory.
-pub type Assumptions { rising: Frozen<List<Size>> }
-
-pub fn Assumptions.of(take nodes: List<Size>) -> Assumptions {
-  nodes.sort()
-  nodes.dedup()
-  Assumptions { rising: Frozen.of(nodes) }
-}
-
-pub fn Assumptions.nodes(self) -> [Size] { @rising.value }
-
-fn Assumptions.has(self, node: Size) -> Bool {
-  @nodes().get(@nodes().partition_point(member => member < node)) == node
-}
-
-pub fn Assumptions.overlaps(self, other: Assumptions) -> Bool {
-  if @nodes().size <= other.nodes().size {
-    @nodes().any(node => other.has(node))
-  } else {
-    other.nodes().any(node => @has(node))
-  }
-}
+import ./sets { Assumptions, Sets }
 
 // Returns, for each node, the assumptions that it relies on outside any block that assumes them.
 // Each is represented by its leader.
-pub fn open_assumptions(nodes: [Node], edit budget: Budget) -> List<Assumptions> fails Refusal {
+pub fn open_assumptions(nodes: [Node], edit sets: Sets, edit budget: Budget) -> List<Assumptions>
+    fails Refusal {
   leaders = find_leaders(nodes)
-  var open = List<Assumptions>(), last_user = List<Size?>.filled(nodes.size, none)
+  var open = List<Assumptions>()
   for at, node in nodes {
-    budget.spend_lookups(node.premises.sum(premise => open[premise].nodes().size))
+    budget.spend_lookups(node.premises.sum(premise => sets.size_of(open[premise])))
     open.push(match node.kind {
-      :assumption => Assumptions.of([leaders[at]])
-      :fact | :inference | :routine | :repeat => {
-        sets = node.premises.map(premise => open[premise])
-        union(sets, assumption => replace(edit last_user[assumption], at) != at)
-      }
-      :block(assumed) => {
-        closed = Assumptions.of(assumed)
-        Assumptions.of(open[node.premises[0]].nodes().filter(each => not closed.has(each)))
-      }
+      :assumption => sets.of([leaders[at]])
+      :fact | :inference | :routine | :repeat => sets.union(node.premises.map(each => open[each]))
+      :block(assumed) => sets.difference(open[node.premises[0]], sets.of(assumed))
     })
   }
 
@@ -69,21 +41,12 @@ fn find_leaders(nodes: [Node]) -> Map<Size, Size> {
 
 // Returns an assumption that the goal leaves open, if there is one. Its leader may be blameless, so
 // this follows the premises down to the one that's really used.
-pub fn left_open(nodes: [Node], open: [Assumptions]) -> Size? {
+pub fn left_open(nodes: [Node], sets: Sets, open: [Assumptions]) -> Size? {
   var at = nodes.size - 1
-  leader = try open[at].nodes().first()
-  while nodes[at].premises.first_where(premise => open[premise].has(leader)) is some(premise) {
+  leader = try sets.first_of(open[at])
+  while nodes[at].premises.first_where(each => sets.has(open[each], leader)) is some(premise) {
     at = premise
   }
 
   at
-}
-
-// `is_new` is true the first time that it's asked about an assumption. Many sets may have the same
-// ones, and gathering them all would take a lot of memory.
-fn union(take sets: List<Assumptions>, is_new: fn(Size) -> Bool) -> Assumptions {
-  at = sets.find_max_by(set => set.nodes().size) else return Assumptions.of([])
-  largest = sets.swap_remove(at)
-  missing = sets.flat_map(set => set.nodes().filter(node => is_new(node) and not largest.has(node)))
-  if missing.is_empty() { largest } else { Assumptions.of(largest.nodes() + missing) }
 }

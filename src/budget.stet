@@ -24,7 +24,7 @@ pub fn Budget.new(nodes: [Node], max_size: Size?) -> Budget fails Refusal {
   limit = max_size else return Budget { max_size }
 
   // This doesn't wait for the nodes to be laid out, since their assumptions are worked out first,
-  // which can take quadratic memory.
+  // which can be slow.
   if nodes.size > limit { fail :too_large(limit) }
 
   work_left = spare_factor * (limit + nodes.sum(node => node.premises.size))

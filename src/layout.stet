@@ -5,9 +5,10 @@
 // if separate blocks each make an assumption that it depends on. An assumption that's made again
 // while it's in force still counts as the outer block's.
 
-import ./assumptions { Assumptions, left_open, open_assumptions }
+import ./assumptions { left_open, open_assumptions }
 import ./budget { Budget }
 import ./node { Kind, Node, reordered }
+import ./sets { Assumptions, Sets }
 
 pub type Refusal = open_assumption(Size) | too_large(Size)
 
@@ -18,12 +19,14 @@ pub fn lay_out(nodes: [Node], edit budget: Budget) -> List<Node> fails Refusal {
   require not nodes.is_empty()
 
   goal = nodes.size - 1
-  open = open_assumptions(nodes, edit budget)
-  if left_open(nodes, open) is some(at) { fail :open_assumption(nodes[at].step) }
+  var sets = Sets()
+  open = open_assumptions(nodes, edit sets, edit budget)
+  if left_open(nodes, sets, open) is some(at) { fail :open_assumption(nodes[at].step) }
 
   // A stack of tasks stands in for recursion, since a solver's chains can be very long.
   var placer = Placer {
     nodes,
+    sets,
     open,
     statements: statements_of(nodes),
     tasks: [:visit(Visit { node: goal, scope: outermost })],
@@ -70,11 +73,12 @@ fn statements_of(nodes: [Node]) -> List<Statement> {
 
 type Placer {
   nodes: [Node],
+  sets: Sets,
   open: List<Assumptions>,
   statements: List<Statement>,
   tasks: List<Task>,
   assumed_so_far: Set<Size> = Set(),
-  scopes: List<Scope> = [Scope { parent: outermost, assumptions: Assumptions.of([]) }],
+  scopes: List<Scope> = [Scope { parent: outermost, assumptions: Assumptions.empty() }],
   placed: List<Node> = [],                     // These refer to each other, and not to `nodes`.
   placed_at: Map<(Size, Size), Size> = Map(),  // By node and home.
   lookups: Int = 0,                            // Those that the budget hasn't been charged for yet.
@@ -82,7 +86,7 @@ type Placer {
 
 fn Placer.home(edit self, node: Size, needed_in: Size) -> Size {
   open = @open[node]
-  if open.nodes().is_empty() { return outermost }
+  if open.is_empty() { return outermost }
   @innermost_with(open, needed_in) else panic("the goal leaves no assumption open")
 }
 
@@ -91,8 +95,8 @@ fn Placer.innermost_with(edit self, assumptions: Assumptions, start: Size) -> Si
   var scope = start
   loop {
     made = @scopes[scope].assumptions
-    @lookups += max(1, min(made.nodes().size, assumptions.nodes().size))
-    if made.overlaps(assumptions) { return scope }
+    @lookups += max(1, min(@sets.size_of(made), @sets.size_of(assumptions)))
+    if @sets.overlap(made, assumptions) { return scope }
     if scope == outermost { return none }
     scope = @scopes[scope].parent
   }
@@ -149,7 +153,7 @@ pub table reading_rank(kind: Kind) -> Int {
 
 fn Placer.open_scope(edit self, parent: Size, assumed: [Size]) -> Size {
   scope = @scopes.size
-  assumptions = Assumptions.of(assumed.filter(at => not @is_in_force(at, parent)))
+  assumptions = @sets.of(assumed.filter(at => not @is_in_force(at, parent)))
   @scopes.push(Scope { parent, assumptions })
   @assumed_so_far.extend(assumed)
   for at in assumed { @place(at, scope, @nodes[at]) }
@@ -158,8 +162,7 @@ fn Placer.open_scope(edit self, parent: Size, assumed: [Size]) -> Size {
 
 fn Placer.is_in_force(edit self, assumption: Size, scope: Size) -> Bool {
   // Most assumptions are only made once, and those need no search.
-  @assumed_so_far.has(assumption)
-    and @innermost_with(Assumptions.of([assumption]), scope) is not none
+  @assumed_so_far.has(assumption) and @innermost_with(@sets.of([assumption]), scope) is not none
 }
 
 // A block only joins its parent here, so that it follows all that was lifted out of it.

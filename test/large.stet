@@ -43,8 +43,8 @@ fn main() {
   rederived = Options { lemmas: List.filled_by(2 * pairs, i => "l{i}") }
   check("lemmas that blocks derive too", derived_twice(2 * pairs), 7 * pairs + 3, rederived)
 
-  // Without a limit, the first would have more than 2^60 lines, the second would take quadratic
-  // time, and the third quadratic memory.
+  // Without a limit, the first would have more than 2^60 lines, and the second would take
+  // quadratic time. The third has too many steps to begin with.
   check_refused("doubling blocks", doubling(60), size)
   check_refused("a backward cascade", backward_cascade(size / 10), size)
   check_refused("separate assumptions", separate_assumptions(size / 4), size / 10)
