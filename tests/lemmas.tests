@@ -286,3 +286,22 @@ test "a routine step that stands in for a lemma in one block isn't folded" {
   sketch = "A?; B?; C?; P < A B; Y < B:P; {cases}; G < J K"
   expect listed(sketch, "L P").starts_with("[A P' L ")
 }
+
+test "a block needs first what its lemma does, then the later lemmas as listed, and then the rest" {
+  sketch = "E!; F!; A?; P < E; Q < F; Y < L P Q; G < A:Y"
+  lemmas = each("L Q P", "L Q")
+  expect listed("{sketch}; L < A", lemmas) == "F Q E P [A L Y] G"
+  expect listed("{sketch}; D!; W < D; L < A W", lemmas) == "D W F Q E P [A L Y] G"
+}
+
+test "that order holds within a block, and for a later lemma that has a block of its own" {
+  expect listed("O?; A?; P < O; Q < O; L < A; Y < L P Q; Z < A:Y; G < O:Z", "L Q")
+    == "[O Q P [A L Y] Z] G"
+  expect listed("F!; A?; B?; W < F; P <; Q < B; X < Q W P; L < A; Y < L W B:X; G < A:Y", "L Q P")
+    == "P F W [B Q X] [A L Y] G"
+}
+
+test "a lemma that a block needs doesn't wait for what another lemma in the block needs" {
+  expect listed("E!; F!; A?; W < E; Q < F; L < A; K < A W; Y < L K Q; G < A:Y", "L K Q")
+    == "F Q E W [A L K Y] G"
+}
