@@ -1,6 +1,7 @@
 // Tries the order that `lemmas` gives on random derivations, using only what a caller can see.
 
 import argument { Line, Options, explain }
+import random
 import ./samples { Sample, Shape, sample_of }
 
 fn unfolded(sample: Sample, goal: Int, lemmas: List<Int> = []) -> List<Line> {
@@ -72,6 +73,52 @@ test "only what the first lemma and its block need comes before it" (seed: u32) 
     for at in 0..place {
       expect lines[at].role is :assumed | :also_assumed
         or needed_by(lines, if at < inner_start { outer_end } else { place }).has(at)
+    }
+  }
+}
+
+// Returns the last line of the outermost block that holds `inner` but not `other`, or else `inner`.
+fn end_apart(lines: [Line], inner: Int, other: Int) -> Int {
+  var end = inner
+  for citation in lines.flat_map(line => line.cites) {
+    :block(span) = citation else continue
+    if span.first <= inner <= span.last and not span.first <= other <= span.last {
+      end = max(end, span.last)
+    }
+  }
+
+  end
+}
+
+test "a line only comes before a lemma for that one's sake, or for one that's listed earlier" (
+  seed: u32,
+) {
+  sample = sample_of(seed, each(Shape.all)).without_repeats()
+  derived = unfolded(sample, sample.goal()).filter(line => line.role is :derived(_))
+
+  // A lemma that several blocks derive has more to wait for, which the examples cover.
+  var named = derived.filter(line => derived.count(other => other.step == line.step) == 1)
+  var rng = random.new(seed)
+  rng.shuffle(edit named)
+  named.truncate(12)
+  if named.find_max_by(line => line.depth) is some(deepest) { named.swap(0, deepest) }
+
+  lines = unfolded(sample, sample.goal(), named.filter_map(line => line.step.to_int()))
+  needs = List.filled_by(lines.size, at => needed_by(lines, at))
+  places = named.map(lemma => {
+    lines.find_where(line => derives(line, lemma.statement)) else panic("it's still shown")
+  })
+
+  for rank, place in places {
+    for at in 0..place {
+      if lines[at].role is :assumed | :also_assumed { continue }
+
+      // An earlier lemma's block is no excuse if it needs this lemma too.
+      expect needs[end_apart(lines, place, at)].has(at) or places[..rank].any(earlier => {
+        needs[earlier].has(at) or any end in earlier..place {
+          end == end_apart(lines, earlier, end + 1) and needs[end].has(at)
+        }
+      })
     }
   }
 }

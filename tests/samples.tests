@@ -189,6 +189,11 @@ pub fn Sample.doubled(self, seed: u32) -> Sample {
   Sample { steps }
 }
 
+// Returns this sample with a different statement for each step.
+pub fn Sample.without_repeats(self) -> Sample {
+  Sample { steps: List.filled_by(@steps.size, at => Step { ..@steps[at], statement: "s{at}" }) }
+}
+
 pub fn Sample.goal(self) -> Int { @steps.size - 1 }
 
 pub fn Sample.derivation(self, shuffle_seed: u32 = 0) -> Derivation {
