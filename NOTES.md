@@ -70,7 +70,8 @@ None.
 - Lemmas never change the starting facts, so naming a second derivation of a conclusion doesn't choose that derivation. If a named step isn't shown, the id stands for the shown steps that derive its statement.
 - A lemma that the goal doesn't use, or that a fact gives, is accepted and left out. Its step isn't checked.
 - A lemma that depends on an assumption brings its block forward, and comes as early as it can there. The blocks around it come forward whole, after all that they need from outside. A later lemma that they hold or need comes with them.
-- A lemma that's derived in several blocks has a line in each, as early as it can be there. Only the first of those blocks comes forward, and none does if the lemma has been shown by then, or is also derived outside every block.
+- What such a block needs from outside comes in this order: what the lemma itself needs; then the later lemmas, as listed, each after what it needs; and then the rest. What's only needed by a later lemma inside the block counts as the rest.
+- A lemma that's derived in several blocks has a line in each, as early as it can be there. Only the block that's first, after the moves of the earlier lemmas, comes forward. None does if the lemma has been shown by then, or is also derived outside that block.
 - If a conclusion or a block moves above a block that derives it too, that block cites it instead. Its own derivation is dropped, and the rest is laid out as if it had always cited the other.
 - A lemma is lost unless, wherever the unfolded argument without `lemmas` derives it, its statement is still derived under those assumptions, some of them or none. Assumptions go by their statements here. A step that stands in for a lemma in this way isn't folded.
 - If a move would lose a starting fact or another lemma, each derivation that leads to what would be lost stays, and what would have replaced it waits until that block has closed. If something would still be lost, no derivation is dropped, and they all wait.

@@ -3,13 +3,14 @@
 // A conclusion that moves above a block is known inside it, so any derivation of it there has to
 // go. That may be the goal's only use of some fact, and then the conclusion has to wait instead.
 
-import ./advancing { advance_lemmas }
+import ./advancing { Advancer }
 import ./budget { Budget }
 import ./derivation { Derivation }
+import ./draft { Draft }
 import ./layout { Refusal }
-import ./lemmas { find_lemmas, stand_ins }
+import ./lemmas { Lemma, find_lemmas, stand_ins }
 import ./merging { lay_out_merged, merge_repeats }
-import ./node { Node }
+import ./node { Node, homes_of, reordered }
 
 pub fn open_with_lemmas(
   derivation: Derivation,
@@ -46,6 +47,52 @@ fn advance_and_merge(
     merged = merge_repeats(advanced) else return advanced
     nodes = lay_out_merged(merged, edit budget)
   }
+}
+
+// A node that moves above a block makes a repeat of any node inside that derives the same thing. If
+// that one `must_stay`, the node waits for the block instead.
+fn advance_lemmas(layout: [Node], lemmas: [Lemma], must_stay: fn(Node) -> Bool) -> List<Node> {
+  // The goal stands for the whole argument.
+  homes = homes_of(layout).map(home => Size(min(home, layout.size - 1)))
+  waits = blocks_to_wait_for(layout, homes, must_stay)
+
+  var draft = Draft(layout), advancer = Advancer()
+  for lemma in lemmas {
+    for move in advancer.moves_for(edit draft, lemma.nodes) {
+      advancer.make(edit draft, move, waits)
+    }
+  }
+
+  advancer.make(edit draft, :rest, waits)
+  reordered(layout, draft.reading_order())
+}
+
+// Returns, by node, the earlier blocks beside it that hold a derivation of it which must stay.
+fn blocks_to_wait_for(
+  layout: [Node],
+  homes: [Size],
+  must_stay: fn(Node) -> Bool,
+) -> Map<Size, List<Size>> {
+  // By statement, `derived` holds the nodes inside blocks that nothing waits for yet.
+  var waits_for = Map<Size, List<Size>>(), derived = Map<Size, List<Size>>()
+  for at, node in layout {
+    if node.kind is :fact | :assumption { continue }
+
+    start = if layout[homes[at]].kind is :block(assumed) { assumed[0] } else { 0 }
+    if edit derived.get(node.statement) is some(earlier) {
+      for inner in earlier.split_off(earlier.partition_point(each => each < start)) {
+        var block = inner
+        while homes[block] != homes[at] { block = homes[block] }
+        waits_for.get_or_insert(at, []).push(block)
+      }
+    }
+
+    if homes[at] != layout.size - 1 and must_stay(node) {
+      derived.get_or_insert(node.statement, []).push(at)
+    }
+  }
+
+  waits_for
 }
 
 // Returns the statements of the facts and lemmas that `opened` has lost.

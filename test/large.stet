@@ -39,6 +39,9 @@ fn main() {
   in_blocks = Options { lemmas: List.filled_by(size, i => "c{i + 1}") }
   check("a lemma in every block", learned_clauses(size), 3 * size + 2, in_blocks)
 
+  falling = Options { lemmas: in_blocks.lemmas.reversed() }
+  check("blocks that each need the next lemma's", side_lemmas(size), 4 * size + 2, falling)
+
   pairs = size / 8
   rederived = Options { lemmas: List.filled_by(2 * pairs, i => "l{i}") }
   check("lemmas that blocks derive too", derived_twice(2 * pairs), 7 * pairs + 3, rederived)
@@ -170,6 +173,20 @@ fn learned_clauses(size: Int) -> Derivation {
   for i in 1..=size {
     derivation.step("c{i}", "C{i}", "plain", ["a", "s{i - 1}"])
     derivation.step("s{i}", "S{i}", "plain", blocks: [Block { assuming: ["a"], shows: "c{i}" }])
+  }
+
+  derivation.step("goal", "G", "plain", ["s{size}"])
+  derivation
+}
+
+// Each block needs the one before, but the lemma in it doesn't.
+fn side_lemmas(size: Int) -> Derivation {
+  var derivation = started()
+  derivation.assumption("a", "A")
+  for i in 1..=size {
+    derivation.step("c{i}", "C{i}", "plain", ["a"])
+    derivation.step("d{i}", "D{i}", "plain", ["c{i}", "s{i - 1}"])
+    derivation.step("s{i}", "S{i}", "plain", blocks: [Block { assuming: ["a"], shows: "d{i}" }])
   }
 
   derivation.step("goal", "G", "plain", ["s{size}"])
