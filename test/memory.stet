@@ -8,22 +8,30 @@ import unix
 const bytes_per_assumption = 25_000
 
 fn main() {
+  // A process can start with the peak of the one that ran it.
+  start = peak_bytes()
+
   // The smaller size goes first, so that quadratic growth fails before it fills the machine.
   for count in [10_000, 40_000] {
-    check("a chain", count, chain(count), 6 * count + 2)
-    check("a fan", count, fan(count), 6 * count + 3)
-    check("a braid", count, braid(count), 7 * count + 3)
+    limit = start + count * bytes_per_assumption
+    check("a chain of {count}", chain(count), 6 * count + 2, limit)
+    check("a fan of {count}", fan(count), 6 * count + 3, limit)
+    check("a braid of {count}", braid(count), 7 * count + 3, limit)
   }
 }
 
-fn check(name: Str, count: Int, derivation: Derivation, line_count: Int) {
+fn check(name: Str, derivation: Derivation, line_count: Int, limit: Int) {
   if explain(derivation, "G").lines.size != line_count {
     panic("the argument has the wrong number of lines")
   }
 
+  Console.print("{name}: {peak_bytes() / 1_000_000} MB so far")
+  if peak_bytes() >= limit { panic("that took too much memory") }
+}
+
+fn peak_bytes() -> Int {
   :ok(_, _, peak) = Process.resource_usage() else panic("the system reports a peak")
-  Console.print("{name}, with {count} assumptions: {peak / 1_000_000} MB so far")
-  if peak >= count * bytes_per_assumption { panic("that took too much memory") }
+  peak
 }
 
 // Each assumption has a small block of its own, and the goal's block makes them all.
