@@ -1,4 +1,4 @@
-// A layout that can be changed a little at a time.
+// A layout that can be changed a little at a time, and changed back.
 //
 // Nodes go by their positions in the layout that it began as. A node's home only ever moves
 // outward, so of two homes around a node, the inner one has the lower position.
@@ -6,29 +6,65 @@
 import ./node { Node, homes_of }
 import ./places { Place, Places }
 
-pub data Entry { home: Size, place: Place }
+pub data Entry {
+  home: Size,
+  place: Place,
+  uses: Size,         // How often it's a premise, or the goal. At 0, it has been dropped.
+  stand_in: Size,     // The node that has replaced it, or else itself.
+  next_merged: Size,  // The nodes that have one stand-in form a ring.
+}
+
+// A change is about as much work as laying out a premise, and a lookup is much less.
+pub data Effort { changes: Int = 0, lookups: Int = 0 }
 
 pub type Draft {
   pub readonly layout: [Node],
   pub readonly entries: List<Entry>,
   pub places: Places,
-  last_walks: List<Size>,  // By node.
+  pub effort: Effort = Effort {},
+  twins: List<List<Size>>,            // By statement, the conclusions and blocks that have it.
+  history: List<(Size, Entry)> = [],  // What each change since the last commit replaced.
+  last_walks: List<Size>,             // By node.
   walk_count: Size = 0,
 }
 
 pub fn Draft.new(layout: [Node]) -> Draft {
-  var places = Places()
-  entries = homes_of(layout).map(home => Entry { home, place: places.just_before(Place.end()) })
-  Draft { layout, entries, places, last_walks: List<Size>.filled(layout.size, 0) }
+  var entries = List<Entry>(), places = Places(), twins = List<List<Size>>()
+  for at, home in homes_of(layout) {
+    node = layout[at]
+    place = places.just_before(Place.end())
+    entries.push(Entry { home, place, uses: 0, stand_in: at, next_merged: at })
+    for premise in node.premises { entries[premise].uses += 1 }
+    twins.grow_to(node.statement + 1, [])
+    if node.kind is not :fact | :assumption { twins[node.statement].push(at) }
+  }
+
+  entries[layout.size - 1].uses = 1
+  Draft { layout, entries, places, twins, last_walks: List<Size>.filled(layout.size, 0) }
 }
 
 // The home of what's outside every block.
 pub fn Draft.outermost(self) -> Size { @layout.size }
 
-pub fn Draft.goal(self) -> Size { @layout.size - 1 }
+pub fn Draft.goal(self) -> Size { @stand_in(@layout.size - 1) }
 pub fn Draft.home(self, at: Size) -> Size { @entries[at].home }
 pub fn Draft.place(self, at: Size) -> Place { @entries[at].place }
-pub fn Draft.move(edit self, at: Size, place: Place) { @entries[at].place = place }
+pub fn Draft.stand_in(self, at: Size) -> Size { @entries[at].stand_in }
+pub fn Draft.is_shown(self, at: Size) -> Bool { @entries[at].uses > 0 }
+pub fn Draft.twins_of(self, at: Size) -> [Size] { @twins[@layout[at].statement] }
+
+pub fn Draft.move(edit self, at: Size, place: Place) { @set(at, Entry { ..@entries[at], place }) }
+
+pub fn Draft.set(edit self, at: Size, entry: Entry) {
+  @effort.changes += 1
+  @history.push((at, replace(edit @entries[at], entry)))
+}
+
+pub fn Draft.checkpoint(self) -> Size { @history.size }
+
+pub fn Draft.undo_to(edit self, checkpoint: Size) {
+  for (at, entry) in reverse @history.split_off(checkpoint) { @entries[at] = entry }
+}
 
 // Puts the nodes of each home in reading order.
 pub fn Draft.sort(self, edit nodes: [Size]) {
@@ -62,6 +98,31 @@ pub fn Draft.is_before(self, one: Size, other: Size) -> Bool {
   @places.is_before(@place(a), @place(b))
 }
 
+// Returns the twins that began in the node's home, at any depth. No others can be there now.
+fn Draft.twins_nearby(self, at: Size) -> [Size] {
+  twins = @twins_of(at)
+  end = @home(at)
+  start = if @layout.get(end)?.kind is some(:block(assumed)) { assumed[0] } else { 0 }
+  twins[twins.partition_point(twin => twin < start)..twins.partition_point(twin => twin < end)]
+}
+
+// Returns the nodes that derive again what this one has made known.
+pub fn Draft.repeats_of(edit self, at: Size) -> List<Size> {
+  if @twins_of(at).size <= 1 { return [] }
+
+  // This remembers where each home led, since twins in nested blocks climb out the same way.
+  var holders = Map<Size, Size>()
+  twins = @twins_nearby(at).reversed()
+  @effort.lookups += twins.size
+  twins.filter(twin => {
+    if not @is_shown(twin) { return false }
+    var holder = twin
+    while @home(holder) < @home(at) { holder = holders.get(@home(holder)) else @home(holder) }
+    holders[@home(twin)] = holder
+    @home(holder) == @home(at) and @is_before(at, holder)
+  })
+}
+
 // Returns a number for a walk through the nodes, to pass to `reaches`.
 pub fn Draft.start_walk(edit self) -> Size {
   @walk_count += 1
@@ -70,6 +131,7 @@ pub fn Draft.start_walk(edit self) -> Size {
 
 // This is true unless that walk was the last to reach the node.
 pub fn Draft.reaches(edit self, walk: Size, at: Size) -> Bool {
+  @effort.lookups += 1
   replace(edit @last_walks[at], walk) != walk
 }
 
@@ -77,7 +139,9 @@ pub fn Draft.reaches(edit self, walk: Size, at: Size) -> Bool {
 pub fn Draft.reading_order(self) -> List<Size> {
   var contents = Map<Size, List<Size>>()
   for at, node in @layout {
-    if node.kind is not :assumption { contents.get_or_insert(@home(at), []).push(at) }
+    if @is_shown(at) and node.kind is not :assumption {
+      contents.get_or_insert(@home(at), []).push(at)
+    }
   }
 
   for _, edit nodes in contents { @sort(edit nodes) }

@@ -76,7 +76,7 @@ fn Gatherer.search(
     }
 
     edit pending = searches.value_at(last).pending
-    for premise in layout[at].premises { pending.push_back(premise) }
+    for premise in layout[at].premises { pending.push_back(draft.stand_in(premise)) }
     if waits.get(at) is some(blocks) {
       for block in blocks { pending.push_back(block) }
     }

@@ -1,0 +1,202 @@
+// Merges some repeats in a draft, unless that would lose a starting fact or a lemma.
+//
+// merging.stet merges a whole layout, which is too slow to try for each lemma. This only looks at
+// what the merge changes: the reasons that it drops, and the steps that it frees from their blocks.
+
+import ./draft { Draft, Entry }
+import ./lemmas { Lemma }
+import ./node { Node, homes_of, supposed_around, supposed_by }
+
+// The node `again` derives what `first` has made known.
+pub data Repeat { first: Size, again: Size }
+
+pub type Replacer {
+  users: List<List<Size>>,
+  first_homes: List<Size>,
+  named: Map<Size, Set<Size>>,  // The lemmas' nodes, by statement.
+
+  // A freed step may land beside a rival, which derives the same thing. Unless rivals are left for
+  // the caller to merge, the one that's ahead for now replaces the other.
+  leaves_rivals: Bool,
+  pub readonly has_met_rivals: Bool = false,
+}
+
+pub fn Replacer.new(layout: [Node], lemmas: [Lemma], leaves_rivals: Bool = false) -> Replacer {
+  var users = List<List<Size>>.filled(layout.size, []), named = Map<Size, Set<Size>>()
+  for at, node in layout {
+    for premise in node.premises { users[premise].push(at) }
+  }
+
+  for lemma in lemmas {
+    named.get_or_insert(layout[lemma.nodes[0]].statement, Set()).extend(lemma.nodes)
+  }
+
+  Replacer { users, first_homes: homes_of(layout), named, leaves_rivals }
+}
+
+// What a merge has dropped, and has still to look at.
+type Aftermath {
+  released: List<Size> = [],  // These are premises of replaced nodes.
+  has_lost_fact: Bool = false,
+  dropped_lemmas: Set<Size> = Set(),  // By statement.
+  doubted: Heap<Size> = Heap(),       // These may no longer depend on their homes' assumptions.
+  is_doubted: Set<Size> = Set(),
+}
+
+// Returns false, and leaves the draft as it was, if something would be lost.
+pub fn Replacer.try_merge(edit self, edit draft: Draft, repeats: [Repeat]) -> Bool {
+  checkpoint = draft.checkpoint()
+  var aftermath = Aftermath {}
+  for repeat in repeats {
+    @merge(edit draft, edit aftermath, repeat)
+    @drop_reasons(edit draft, edit aftermath)
+  }
+
+  // A freed step is read before what it replaces, so it counts even if only that one needed it.
+  while not aftermath.has_lost_fact and not aftermath.doubted.is_empty() {
+    @merge_freed(edit draft, edit aftermath)
+  }
+
+  @drop_reasons(edit draft, edit aftermath)
+  is_harmless = not aftermath.has_lost_fact and aftermath.dropped_lemmas.all(statement => {
+    @named[statement].all(lemma => @shown_for(draft, lemma) is not none)
+  })
+
+  if not is_harmless { draft.undo_to(checkpoint) }
+  is_harmless
+}
+
+// Returns a node that derives what this one did, under the same assumptions or fewer. If there's
+// none, the lemma is lost.
+pub fn Replacer.shown_for(self, draft: Draft, lemma: Size) -> Size? {
+  if draft.is_shown(draft.stand_in(lemma)) { return draft.stand_in(lemma) }
+
+  allowed = supposed_around(draft.layout, @first_homes, lemma)
+  draft.twins_of(lemma).first_where(twin => {
+    draft.is_shown(twin) and draft.blocks_around(twin).all(block => {
+      supposed_by(draft.layout, block).all(statement => allowed.has(statement))
+    })
+  })
+}
+
+// A merge can free a step from its block, and so bring out another repeat.
+fn Replacer.merge_freed(edit self, edit draft: Draft, edit aftermath: Aftermath) {
+  for first in @free(edit draft, edit aftermath) {
+    if not draft.is_shown(first) { continue }
+    for again in draft.repeats_of(first) {
+      if @is_rival(draft, again, first) {
+        @has_met_rivals = true
+        if @leaves_rivals { continue }
+      }
+
+      @merge(edit draft, edit aftermath, Repeat { first, again })
+    }
+  }
+}
+
+// Other freed steps don't count unless they're named, since one merge may free very many.
+fn Replacer.is_rival(self, draft: Draft, twin: Size, freed: Size) -> Bool {
+  is_named = @named.get(draft.layout[twin].statement) is some(nodes) and nodes.has(twin)
+  draft.home(twin) == draft.home(freed) and (is_named or draft.home(twin) == @first_homes[twin])
+}
+
+fn Replacer.merge(self, edit draft: Draft, edit aftermath: Aftermath, repeat: Repeat) {
+  Repeat { first, again } = repeat
+
+  // Since the repeat was found, another merge may have dropped or freed either node.
+  is_still_repeat = draft.is_shown(first)
+    and draft.is_shown(again)
+    and draft.holder_in(draft.home(first), again) is some(holder)
+    and draft.is_before(first, holder)
+  if not is_still_repeat { return }
+
+  @doubt_users(edit draft, edit aftermath, again)
+  for at in ring_of(draft, again) {
+    draft.set(at, Entry { ..draft.entries[at], stand_in: first })
+  }
+
+  // Swapping their links joins the two rings.
+  kept = draft.entries[first]
+  gone = draft.entries[again]
+  draft.set(first, Entry { ..kept, uses: kept.uses + gone.uses, next_merged: gone.next_merged })
+  draft.set(again, Entry { ..gone, uses: 0, next_merged: kept.next_merged })
+  aftermath.released.extend(draft.layout[again].premises)
+}
+
+// Returns a node, and all that it has replaced.
+fn ring_of(draft: Draft, at: Size) -> List<Size> {
+  var ring: List<Size> = [at], next = draft.entries[at].next_merged
+  while next != at {
+    ring.push(next)
+    next = draft.entries[next].next_merged
+  }
+
+  ring
+}
+
+// Drops all that only the replaced nodes needed.
+fn Replacer.drop_reasons(self, edit draft: Draft, edit aftermath: Aftermath) {
+  layout = draft.layout
+  while aftermath.released.pop() is some(premise) {
+    at = draft.stand_in(premise)
+    draft.set(at, Entry { ..draft.entries[at], uses: draft.entries[at].uses - 1 })
+    if draft.is_shown(at) { continue }
+
+    aftermath.released.extend(layout[at].premises)
+    if layout[at].kind is :fact { aftermath.has_lost_fact = true }
+    if @named.has(layout[at].statement) { aftermath.dropped_lemmas.add(layout[at].statement) }
+  }
+}
+
+// A block depends on what its contents use, so the blocks around each user are in doubt too.
+fn Replacer.doubt_users(self, edit draft: Draft, edit aftermath: Aftermath, node: Size) {
+  for merged in ring_of(draft, node) {
+    draft.effort.lookups += @users[merged].size
+    for user in @users[merged] {
+      var at = user
+      while draft.is_shown(at)
+          and draft.home(at) != draft.outermost()
+          and aftermath.is_doubted.add(at) {
+        aftermath.doubted.push(at, (a, b) => a < b)
+        at = draft.home(at)
+      }
+    }
+  }
+}
+
+// Moves each node that no longer belongs in its block to just before it, and returns those nodes.
+fn Replacer.free(self, edit draft: Draft, edit aftermath: Aftermath) -> List<Size> {
+  var freed = List<Size>()
+  while aftermath.doubted.pop((a, b) => a < b) is some(at) {
+    _ = aftermath.is_doubted.swap_remove(at)
+    if not draft.is_shown(at) { continue }
+    home = needed_home(edit draft, at)
+    if home == draft.home(at) { continue }
+
+    block = draft.holder_in(home, at) else panic("a premise's home is around its user")
+    place = draft.places.just_before(draft.place(block))
+    draft.set(at, Entry { ..draft.entries[at], home, place })
+    freed.push(at)
+    @doubt_users(edit draft, edit aftermath, at)
+  }
+
+  freed
+}
+
+// Returns the innermost home among a step's premises, or among all that a block uses from outside.
+fn needed_home(edit draft: Draft, node: Size) -> Size {
+  layout = draft.layout
+  walk = draft.start_walk()
+  present = draft.home(node)
+  var home = draft.outermost(), pending: List<Size> = [node]
+  while pending.pop() is some(user) {
+    for premise in layout[user].premises {
+      at = draft.stand_in(premise)
+      if draft.home(at) == present { return present }
+      if not draft.reaches(walk, at) { continue }
+      if draft.home(at) < present { pending.push(at) } else { home = min(home, draft.home(at)) }
+    }
+  }
+
+  home
+}
