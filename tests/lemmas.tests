@@ -305,3 +305,22 @@ test "a lemma that a block needs doesn't wait for what another lemma in the bloc
   expect listed("E!; F!; A?; W < E; Q < F; L < A; K < A W; Y < L K Q; G < A:Y", "L K Q")
     == "F Q E W [A L K Y] G"
 }
+
+test "if only one of two lemmas can pass a block, it's the one that's listed first" {
+  sketch = "E!; F!; A?; M' < A E; L' < A E; Y < M' L'; K < A:Y; M < F; L < F; G < K M L"
+  expect listed(sketch, "M L") == "F M E [A L' Y] L K G"
+  expect listed(sketch, "L M") == "F L E [A M' Y] M K G"
+}
+
+test "a lemma doesn't wait because a later one would free a step that loses a fact" {
+  first = "D!; B?; M' < B D; N < B:M'; M < D"
+  second = "E!; F!; A?; L' < A; X' < L'; K < A:X'; L < F; X < E"
+  expect listed("{first}; {second}; G < N M K L X", "M L")
+    == "D M [A L' X'] F L [B, M recalled] N K E X G"
+}
+
+test "if either of two blocks can keep a fact, it's the one that derives the later lemma" {
+  blocks = "A?; B?; L' < A F; X < L' A; J < A:X; M' < B F; Y < M' B; K < B:Y"
+  expect listed("D!; E!; F!; {blocks}; L < D; M < E; G < J K L M", "L M")
+    == "D L F [B M' Y] E M [A X] J K G"
+}
