@@ -63,3 +63,28 @@ test "naming lemmas never loses one that the argument derives without them" (see
     expect not lemmas.any(lemma => is_lost(lemma, usual, lines))
   }
 }
+
+// Counts the derivations of a statement that are in blocks above the one that's outside them all.
+fn waits_of(statement: Str, lines: [Line]) -> Int {
+  lines.count(line => line.role is :derived(_) and line.statement == statement and line.depth > 0)
+}
+
+test "adding a lemma never makes an earlier one wait, unless the new one would be lost" (
+  seed: u32,
+) {
+  sample = sample_of(seed, :rederived)
+  usual = conclusions(unfolded(sample, []))
+  outright = usual.filter(each => each.under.is_empty())
+  for first in contested(usual) {
+    for second in contested(usual) {
+      listed: List<Text> = [first, second]
+      before = unfolded(sample, listed)
+      for added in contested(usual).filter(lemma => not is_lost(lemma, usual, before)) {
+        after = unfolded(sample, listed + [added])
+        for lemma in outright.filter(each => listed.has(each.step)) {
+          expect waits_of(lemma.statement, after) <= waits_of(lemma.statement, before)
+        }
+      }
+    }
+  }
+}
