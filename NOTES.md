@@ -1,7 +1,7 @@
 # Notes
 
 ## Open questions
-None.
+- **Should a later lemma be able to spare an earlier one its wait?** Here it can't, since a move is judged after the earlier ones only, and otherwise rule 16 could fail. So if moving L would free a step that replaces X and loses X's fact, the list L, X waits, though X, L doesn't.
 
 ## Rules that must always hold
 1. Every citation points to an earlier line whose assumptions are still in force, or to a whole closed block.
@@ -19,6 +19,7 @@ None.
 13. With no lemmas named, every answer is as before.
 14. Naming lemmas never loses one that the argument derives without them.
 15. With any options, `max_size` either refuses the call or changes nothing.
+16. Adding a lemma to the end of my list never makes an earlier one wait for a block, unless the new one would otherwise be lost.
 
 ## Other rules
 - Only exactly equal statements are one conclusion. Two that differ just in their line breaks are two, though they're printed alike.
@@ -74,4 +75,5 @@ None.
 - A lemma that's derived in several blocks has a line in each, as early as it can be there. Only the block that's first, after the moves of the earlier lemmas, comes forward. None does if the lemma has been shown by then, or is also derived outside that block.
 - If a conclusion or a block moves above a block that derives it too, that block cites it instead. Its own derivation is dropped, and the rest is laid out as if it had always cited the other.
 - A lemma is lost unless, wherever the unfolded argument without `lemmas` derives it, its statement is still derived under those assumptions, some of them or none. Assumptions go by their statements here. A step that stands in for a lemma in this way isn't folded.
-- If a move would lose a starting fact or another lemma, each derivation that leads to what would be lost stays, and what would have replaced it waits until that block has closed. If something would still be lost, no derivation is dropped, and they all wait.
+- The list is the order of priority. A lemma waits only if moving it, after the moves of those listed before it, would lose a starting fact or any lemma. Then the block keeps its derivation, and what would have replaced it waits until that block has closed. If any of several blocks could keep what would be lost, the first does. A lemma isn't lost if a later merge frees a step that stands in for it.
+- If a move frees a step from its block, and a later step outside derives the same thing, the freed one replaces it. But if the other is then read first, as when it's a later lemma, it's kept instead, so long as such choices change the statements of no block, or of the argument outside them.

@@ -6,7 +6,7 @@ import ./facts { check_same_facts, uses_fact }
 import ./folding { fold_routine }
 import ./giving { give_facts_in_place }
 import ./layout { Refusal }
-import ./lemmas { check_lemmas, find_lemmas, stand_ins }
+import ./lemmas { check_lemmas, find_lemmas }
 import ./merging { lay_out_merged }
 import ./node { Node, drop_repeated_premises }
 import ./opening { open_with_lemmas }
@@ -48,19 +48,20 @@ pub fn arrange(derivation: Derivation, goal: Str, options: Options) -> List<Node
   check_lemmas(derivation, options.lemmas)
   var named = List<Size>()
   if not options.lemmas.is_empty() {
-    opened = open_with_lemmas(derivation, options.lemmas, layout, options.max_size) catch _ {
+    lemmas = find_lemmas(derivation, options.lemmas, layout)
+    opened = open_with_lemmas(layout, lemmas, options.max_size) catch _ {
       fail :too_large(options.max_size else panic("only max_size can refuse a lemma's move"))
     }
 
-    if not check_same_facts(layout, opened) { panic("a lemma waits if a fact would be lost") }
-    lemmas = find_lemmas(derivation, options.lemmas, layout)
-    named = find_lemmas(derivation, options.lemmas, opened).flat_map(lemma => lemma.nodes)
-      + stand_ins(lemmas, layout, opened).filter_map((_, stand_in) => stand_in)
-    layout = opened
+    if not check_same_facts(layout, opened.layout) {
+      panic("a lemma waits if a fact would be lost")
+    }
+
+    layout = opened.layout
+    named = opened.named
   }
 
   if options.should_fold { layout = fold_routine(layout, named, options.max_citations) }
-
   if options.facts_in_place { layout = give_facts_in_place(layout) }
   layout
 }

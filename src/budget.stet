@@ -34,9 +34,14 @@ pub fn Budget.new(nodes: [Node], max_size: Size?) -> Budget fails Refusal {
 
 // Accounts for a node that brings the current layout to `size` nodes.
 pub fn Budget.spend(edit self, node: Node, size: Size) fails Refusal {
+  if @max_size is some(limit) and size > limit { fail :too_large(limit) }
+  @spend_work(1 + node.premises.size)
+}
+
+pub fn Budget.spend_work(edit self, count: Int) fails Refusal {
   limit = @max_size else return
-  @work_left -= 1 + node.premises.size
-  if size > limit or @work_left < 0 { fail :too_large(limit) }
+  @work_left -= count
+  if @work_left < 0 { fail :too_large(limit) }
 }
 
 pub fn Budget.spend_lookups(edit self, count: Int) fails Refusal {

@@ -66,6 +66,16 @@ pub fn Draft.undo_to(edit self, checkpoint: Size) {
   for (at, entry) in reverse @history.split_off(checkpoint) { @entries[at] = entry }
 }
 
+pub fn Draft.commit(edit self) { @history.clear() }
+
+// Takes back the uncommitted cuts from `first_cut` on. Their nodes keep their order, but are loose.
+pub fn Draft.loosen(edit self, first_cut: Size) {
+  changed = Set.of(@history.map(change => change.0)).into_list()
+  var nodes = changed.filter(at => @place(at).stretch >= first_cut)
+  @sort(edit nodes)
+  for at in reverse nodes { @move(at, @places.loosened(@place(at), first_cut)) }
+}
+
 // Puts the nodes of each home in reading order.
 pub fn Draft.sort(self, edit nodes: [Size]) {
   nodes.sort_with((a, b) => @places.is_before(@place(a), @place(b)))
@@ -96,6 +106,11 @@ pub fn Draft.is_before(self, one: Size, other: Size) -> Bool {
   }
 
   @places.is_before(@place(a), @place(b))
+}
+
+// Says whether some order has a repeat, because a block derives what a node outside it does.
+pub fn Draft.can_repeat(self) -> Bool {
+  @twins.any(twins => twins.size > 1 and twins.any(at => @twins_nearby(at).size > 1))
 }
 
 // Returns the twins that began in the node's home, at any depth. No others can be there now.

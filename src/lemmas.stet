@@ -1,7 +1,7 @@
 // Finds the nodes that the caller's lemmas name.
 
 import ./derivation { Derivation }
-import ./node { Node, homes_of, supposed_around }
+import ./node { Node }
 import ./problem { Problem }
 
 // This holds its positions in a layout, of which it has several if separate blocks each derive it.
@@ -54,26 +54,4 @@ pub fn find_lemmas(derivation: Derivation, ids: [Text], layout: [Node]) -> List<
   }
 
   lemmas
-}
-
-// Returns, for each of the lemmas' nodes, one in `opened` that derives the same thing under the
-// same assumptions or fewer. If there's none, the lemma is lost.
-pub fn stand_ins(lemmas: [Lemma], layout: [Node], opened: [Node]) -> Map<Size, Size?> {
-  var derived = Map<Size, List<Size>>()
-  for at, node in opened {
-    if node.kind is :inference | :routine { derived.get_or_insert(node.statement, []).push(at) }
-  }
-
-  homes = homes_of(layout)
-  opened_homes = homes_of(opened)
-  var found = Map<Size, Size?>()
-  for at in lemmas.flat_map(lemma => lemma.nodes) {
-    allowed = supposed_around(layout, homes, at)
-    twins = derived.get_or_insert(layout[at].statement, [])
-    found[at] = twins
-      .sorted_by(twin => opened[twin].step != layout[at].step)
-      .first_where(twin => { allowed.has_all(supposed_around(opened, opened_homes, twin)) })
-  }
-
-  found
 }

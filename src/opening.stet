@@ -1,127 +1,205 @@
 // Opens a layout with the caller's lemmas.
 //
 // A conclusion that moves above a block is known inside it, so any derivation of it there has to
-// go. That may be the goal's only use of some fact, and then the conclusion has to wait instead.
+// go. That may be the goal's only use of some fact or lemma, and then the conclusion has to wait
+// instead. Each lemma's move is settled before the next is tried, so none waits for a later one's
+// sake.
 
-import ./advancing { Advancer }
+import ./advancing { Advancer, Move }
 import ./budget { Budget }
-import ./derivation { Derivation }
-import ./draft { Draft }
+import ./draft { Draft, Effort }
+import ./gathering { Waits }
 import ./layout { Refusal }
-import ./lemmas { Lemma, find_lemmas, stand_ins }
-import ./merging { lay_out_merged, merge_repeats }
-import ./node { Node, homes_of, reordered }
+import ./lemmas { Lemma }
+import ./node { Node }
+import ./replacing { Repeat, Replacer }
 
-pub fn open_with_lemmas(
-  derivation: Derivation,
-  ids: [Text],
-  layout: [Node],
-  max_size: Size?,
-) -> List<Node> fails Refusal {
-  // The first try may drop any derivation, and the second keeps those that lead to what was lost.
-  var kept_steps = Set<Size>()
-  for _ in 0..2 {
-    opened = advance_and_merge(derivation, ids, layout, kept_steps, max_size)
-    if opened.size == layout.size { return opened }
-    lost = lost_statements(derivation, ids, layout, opened)
-    if lost.is_empty() { return opened }
-    kept_steps = steps_leading_to(layout, lost)
-  }
+// `named` holds the positions of the nodes that show the lemmas.
+pub data Opened { layout: List<Node>, named: List<Size> }
 
-  advance_lemmas(layout, find_lemmas(derivation, ids, layout), _ => true)
-}
-
-// A merge can free a step from its block, and so bring out another repeat. Each round has fewer
-// nodes than the last.
-fn advance_and_merge(
-  derivation: Derivation,
-  ids: [Text],
-  layout: [Node],
-  kept_steps: Set<Size>,
-  max_size: Size?,
-) -> List<Node> fails Refusal {
-  var budget = Budget(layout, max_size), nodes = copy layout
+pub fn open_with_lemmas(layout: [Node], lemmas: [Lemma], max_size: Size?) -> Opened fails Refusal {
+  // One move may drop a later lemma, and another then free a step that stands in for it. So a lemma
+  // is only guarded ahead of its turn if it has been seen to end up lost.
+  var at_risk = List<Lemma>(), budget = Budget(layout, max_size)
   loop {
-    lemmas = find_lemmas(derivation, ids, nodes)
-    advanced = advance_lemmas(nodes, lemmas, node => kept_steps.has(node.step))
-    merged = merge_repeats(advanced) else return advanced
-    nodes = lay_out_merged(merged, edit budget)
+    var opener = Opener(layout, lemmas, budget, leaves_rivals: false)
+    opener.run(lemmas, at_risk) catch StuckRivals(_) { panic("only a replay leaves rivals") }
+    lost = lemmas.filter(lemma => opener.has_lost(lemma))
+    if lost.is_empty() {
+      return opener.replayed(lemmas, at_risk) else opener.finished(lemmas)
+    }
+
+    at_risk.append(lost)
+    budget = opener.budget
   }
 }
 
-// A node that moves above a block makes a repeat of any node inside that derives the same thing. If
-// that one `must_stay`, the node waits for the block instead.
-fn advance_lemmas(layout: [Node], lemmas: [Lemma], must_stay: fn(Node) -> Bool) -> List<Node> {
-  // The goal stands for the whole argument.
-  homes = homes_of(layout).map(home => Size(min(home, layout.size - 1)))
-  waits = blocks_to_wait_for(layout, homes, must_stay)
+// Of two rivals, the one that's read first should be kept, and that can depend on later lemmas. So
+// this makes the moves again, and lets the order decide. It returns none unless each block ends up
+// with the same statements, since later lemmas mustn't decide what waits.
+fn Opener.replayed(self, lemmas: [Lemma], at_risk: [Lemma]) -> Opened? fails Refusal {
+  if not @replacer.has_met_rivals { return none }
 
-  var draft = Draft(layout), advancer = Advancer()
-  for lemma in lemmas {
-    for move in advancer.moves_for(edit draft, lemma.nodes) {
-      advancer.make(edit draft, move, waits)
+  var replay = Opener(@draft.layout, lemmas, @budget, leaves_rivals: true)
+  replay.run(lemmas, at_risk) catch StuckRivals(_) { return none }
+  if said_in(replay.draft) == said_in(@draft) { replay.finished(lemmas) } else { none }
+}
+
+// Returns the home and statement of each node that's shown.
+fn said_in(draft: Draft) -> Set<(Size, Size)> {
+  Set.of(draft.reading_order().map(at => (draft.home(at), draft.layout[at].statement)))
+}
+
+// A rival can't be merged, and there's no block to wait for.
+type StuckRivals {}
+
+type Opener {
+  draft: Draft,
+  advancer: Advancer,
+  replacer: Replacer,
+  budget: Budget,
+  waits: Waits = Map(),  // Those of the moves that have been made.
+}
+
+fn Opener.new(layout: [Node], lemmas: [Lemma], take budget: Budget, leaves_rivals: Bool) -> Opener {
+  draft = Draft(layout)
+  advancer = Advancer(draft)
+  Opener { draft, advancer, replacer: Replacer(layout, lemmas, leaves_rivals), budget }
+}
+
+fn Opener.run(edit self, lemmas: [Lemma], at_risk: [Lemma]) fails Refusal | StuckRivals {
+  for lemma in at_risk { @replacer.guard(@draft.layout, lemma) }
+
+  // A merge can change what a move needs, or free a lemma from its block, so the moves are then
+  // worked out again. Each round has fewer nodes than the last.
+  loop {
+    for lemma in lemmas {
+      if @has_lost(lemma) { continue }
+      @replacer.guard(@draft.layout, lemma)
+      while @attempt_lemma(lemma) is :merged {}
+    }
+
+    if @attempt(:rest) is :made { return }
+  }
+}
+
+fn Opener.has_lost(self, lemma: Lemma) -> Bool {
+  lemma.nodes.any(at => @replacer.shown_for(@draft, at) is none)
+}
+
+fn Opener.finished(self, lemmas: [Lemma]) -> Opened {
+  layout = @draft.layout
+  named = Set.of(lemmas.flat_map(lemma => @nodes_of(lemma)))
+  order = @draft.reading_order()
+  var positions = List<Size>.filled(layout.size, 0)
+  for position, at in order { positions[at] = position }
+  for at in 0..layout.size { positions[at] = positions[@draft.stand_in(at)] }
+  Opened {
+    layout: order.map(at => layout[at].moved(positions)),
+    named: named.map(at => positions[at]),
+  }
+}
+
+// A lemma that has been dropped everywhere stands for all that derives its statement.
+fn Opener.nodes_of(self, lemma: Lemma) -> List<Size> {
+  if lemma.nodes.any(at => @draft.is_shown(at)) {
+    lemma.nodes.map(at => @replacer.shown_for(@draft, at) else panic("the lemma isn't lost"))
+  } else {
+    @draft.twins_of(lemma.nodes[0]).filter(at => @draft.is_shown(at))
+  }
+}
+
+type Outcome = made | merged
+
+fn Opener.attempt_lemma(edit self, lemma: Lemma) -> Outcome fails Refusal | StuckRivals {
+  for move in @advancer.moves_for(edit @draft, @nodes_of(lemma)) {
+    if @attempt(move) is :merged { return :merged }
+  }
+
+  :made
+}
+
+// Makes the move if it brings out no repeat, once whatever has to wait does. Otherwise this merges
+// the repeats, and fixes nothing.
+fn Opener.attempt(edit self, move: Move) -> Outcome fails Refusal | StuckRivals {
+  var waits: Waits = if move is :rest { @standing_waits() } else { Map() }
+  checkpoint = @draft.checkpoint()
+  first_cut = @draft.places.next_cut()
+  loop {
+    // Only a move that brings out a repeat is charged to the budget.
+    @draft.effort = Effort {}
+    passed = @repeats_passed(@advancer.make(edit @draft, move, waits))
+    if passed.is_empty() {
+      @draft.commit()
+      for node, blocks in waits { @waits.get_or_insert(node, []).extend(blocks) }
+      return :made
+    }
+
+    failed = @merge_some(passed.keys())
+    if failed.is_empty() {
+      @draft.loosen(first_cut)
+      @draft.commit()
+      return :merged
+    }
+
+    if failed.any(repeat => passed[repeat] == repeat.again) { fail StuckRivals {} }
+    @draft.undo_to(checkpoint)
+    for repeat in failed { waits.get_or_insert(repeat.first, []).push(passed[repeat]) }
+  }
+}
+
+// Leaves out the waits that later moves and merges have ended.
+fn Opener.standing_waits(self) -> Waits {
+  Map.of_pairs(
+    @waits.map(
+      (node, blocks) => (
+        node,
+        blocks.filter(block => {
+          @draft.is_shown(node)
+            and @draft.is_shown(block)
+            and @draft.home(block) == @draft.home(node)
+            and @draft.is_before(block, node)
+        }),
+      )
+    )
+  )
+}
+
+// Returns the repeats of these nodes, each with the block around it that has been passed.
+fn Opener.repeats_passed(edit self, moved: [Size]) -> Map<Repeat, Size> {
+  var passed = Map<Repeat, Size>(), found = Set<Size>()
+  for first in moved {
+    // What repeats a repeat has been found already.
+    if found.has(first) { continue }
+    for again in @draft.repeats_of(first) {
+      found.put(again)
+      passed[Repeat { first, again }] =
+        @draft.holder_in(@draft.home(first), again) else panic("a repeat is in the same scope")
     }
   }
 
-  advancer.make(edit draft, :rest, waits)
-  reordered(layout, draft.reading_order())
+  passed
 }
 
-// Returns, by node, the earlier blocks beside it that hold a derivation of it which must stay.
-fn blocks_to_wait_for(
-  layout: [Node],
-  homes: [Size],
-  must_stay: fn(Node) -> Bool,
-) -> Map<Size, List<Size>> {
-  // By statement, `derived` holds the nodes inside blocks that nothing waits for yet.
-  var waits_for = Map<Size, List<Size>>(), derived = Map<Size, List<Size>>()
-  for at, node in layout {
-    if node.kind is :fact | :assumption { continue }
+// Merges as many of the repeats as it can, and returns the others in order.
+fn Opener.merge_some(edit self, take repeats: List<Repeat>) -> List<Repeat> fails Refusal {
+  // They're tried backward, so that if any of several blocks could keep a fact, the first does.
+  repeats.sort_by(repeat => -repeat.again)
 
-    start = if layout[homes[at]].kind is :block(assumed) { assumed[0] } else { 0 }
-    if edit derived.get(node.statement) is some(earlier) {
-      for inner in earlier.split_off(earlier.partition_point(each => each < start)) {
-        var block = inner
-        while homes[block] != homes[at] { block = homes[block] }
-        waits_for.get_or_insert(at, []).push(block)
-      }
-    }
-
-    if homes[at] != layout.size - 1 and must_stay(node) {
-      derived.get_or_insert(node.statement, []).push(at)
-    }
+  // One merge can make another harmless, by freeing a step that then stands in for a lemma.
+  while not repeats.is_empty() and not @try_merge(repeats) {
+    count = repeats.size
+    if count > 1 { repeats.retain(repeat => not @try_merge([repeat])) }
+    if repeats.size == count { return repeats.reversed() }
   }
 
-  waits_for
+  []
 }
 
-// Returns the statements of the facts and lemmas that `opened` has lost.
-fn lost_statements(
-  derivation: Derivation,
-  ids: [Text],
-  layout: [Node],
-  opened: [Node],
-) -> Set<Size> {
-  var lost = facts_of(layout).difference(facts_of(opened))
-  for at, stand_in in stand_ins(find_lemmas(derivation, ids, layout), layout, opened) {
-    if stand_in is none { lost.add(layout[at].statement) }
-  }
-
-  lost
-}
-
-fn facts_of(layout: [Node]) -> Set<Size> {
-  Set.of(layout.filter(node => node.kind is :fact).map(node => node.statement))
-}
-
-// Returns the steps that give or derive one of these statements, or rely on one that does.
-fn steps_leading_to(layout: [Node], statements: Set<Size>) -> Set<Size> {
-  var leads_there = List<Bool>(), steps = Set<Size>()
-  for at, node in layout {
-    is_there = node.kind is not :assumption and statements.has(node.statement)
-    leads_there.push(is_there or node.premises.any(premise => leads_there[premise]))
-    if leads_there[at] { steps.add(node.step) }
-  }
-
-  steps
+fn Opener.try_merge(edit self, repeats: [Repeat]) -> Bool fails Refusal {
+  is_merged = @replacer.try_merge(edit @draft, repeats)
+  effort = replace(edit @draft.effort, Effort {})
+  @budget.spend_work(effort.changes)
+  @budget.spend_lookups(effort.lookups)
+  is_merged
 }

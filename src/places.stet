@@ -35,6 +35,16 @@ pub fn Places.just_before(edit self, place: Place) -> Place {
   Place { ..place, spot: @add(place.spot, @marks.size) }
 }
 
+// Every stretch that's cut from now on has at least this number.
+pub fn Places.next_cut(self) -> Size { @marks.size }
+
+// Returns the first loose place in the stretch that held this place before `first_cut` was made.
+pub fn Places.loosened(edit self, place: Place, first_cut: Size) -> Place {
+  var stretch = place.stretch
+  while stretch >= first_cut { stretch = @marks[stretch].parent }
+  Place { stretch, spot: @add(root, -@marks.size) }
+}
+
 fn Places.add(edit self, parent: Size, sibling_rank: Int) -> Size {
   @marks.push(Mark { parent, sibling_rank })
   @marks.size - 1

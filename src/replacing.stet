@@ -13,7 +13,8 @@ pub data Repeat { first: Size, again: Size }
 pub type Replacer {
   users: List<List<Size>>,
   first_homes: List<Size>,
-  named: Map<Size, Set<Size>>,  // The lemmas' nodes, by statement.
+  named: Set<Size>,
+  guarded: Map<Size, Set<Size>> = Map(),  // The named nodes that mustn't be lost, by statement.
 
   // A freed step may land beside a rival, which derives the same thing. Unless rivals are left for
   // the caller to merge, the one that's ahead for now replaces the other.
@@ -22,16 +23,18 @@ pub type Replacer {
 }
 
 pub fn Replacer.new(layout: [Node], lemmas: [Lemma], leaves_rivals: Bool = false) -> Replacer {
-  var users = List<List<Size>>.filled(layout.size, []), named = Map<Size, Set<Size>>()
+  var users = List<List<Size>>.filled(layout.size, [])
   for at, node in layout {
     for premise in node.premises { users[premise].push(at) }
   }
 
-  for lemma in lemmas {
-    named.get_or_insert(layout[lemma.nodes[0]].statement, Set()).extend(lemma.nodes)
-  }
-
+  named = Set.of(lemmas.flat_map(lemma => lemma.nodes))
   Replacer { users, first_homes: homes_of(layout), named, leaves_rivals }
+}
+
+// From now on, no merge loses this lemma. It mustn't be lost already.
+pub fn Replacer.guard(edit self, layout: [Node], lemma: Lemma) {
+  @guarded.get_or_insert(layout[lemma.nodes[0]].statement, Set()).extend(lemma.nodes)
 }
 
 // What a merge has dropped, and has still to look at.
@@ -59,7 +62,7 @@ pub fn Replacer.try_merge(edit self, edit draft: Draft, repeats: [Repeat]) -> Bo
 
   @drop_reasons(edit draft, edit aftermath)
   is_harmless = not aftermath.has_lost_fact and aftermath.dropped_lemmas.all(statement => {
-    @named[statement].all(lemma => @shown_for(draft, lemma) is not none)
+    @guarded[statement].all(lemma => @shown_for(draft, lemma) is not none)
   })
 
   if not is_harmless { draft.undo_to(checkpoint) }
@@ -96,8 +99,8 @@ fn Replacer.merge_freed(edit self, edit draft: Draft, edit aftermath: Aftermath)
 
 // Other freed steps don't count unless they're named, since one merge may free very many.
 fn Replacer.is_rival(self, draft: Draft, twin: Size, freed: Size) -> Bool {
-  is_named = @named.get(draft.layout[twin].statement) is some(nodes) and nodes.has(twin)
-  draft.home(twin) == draft.home(freed) and (is_named or draft.home(twin) == @first_homes[twin])
+  home = draft.home(twin)
+  home == draft.home(freed) and (@named.has(twin) or home == @first_homes[twin])
 }
 
 fn Replacer.merge(self, edit draft: Draft, edit aftermath: Aftermath, repeat: Repeat) {
@@ -144,7 +147,7 @@ fn Replacer.drop_reasons(self, edit draft: Draft, edit aftermath: Aftermath) {
 
     aftermath.released.extend(layout[at].premises)
     if layout[at].kind is :fact { aftermath.has_lost_fact = true }
-    if @named.has(layout[at].statement) { aftermath.dropped_lemmas.add(layout[at].statement) }
+    if @guarded.has(layout[at].statement) { aftermath.dropped_lemmas.add(layout[at].statement) }
   }
 }
 

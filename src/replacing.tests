@@ -3,11 +3,13 @@ import ./lemmas { find_lemmas }
 import ./sketching { derivation_of }
 
 // Moves L, which has no premises, to the top, and tries to merge its repeats. Lists the steps left.
-fn merged(sketch: Str, lemmas: List<Text> = []) -> Text? {
+fn merged(sketch: Str, ids: List<Text> = []) -> Text? {
   derivation = derivation_of(sketch)
   layout = unfolded(derivation, "G", none)
   first = find_lemmas(derivation, ["L"], layout)[0].nodes[0]
-  var draft = Draft(layout), replacer = Replacer(layout, find_lemmas(derivation, lemmas, layout))
+  lemmas = find_lemmas(derivation, ids, layout)
+  var draft = Draft(layout), replacer = Replacer(layout, lemmas)
+  for lemma in lemmas { replacer.guard(layout, lemma) }
   draft.move(first, draft.places.cut(draft.place(first).stretch))
 
   before = copy draft.entries

@@ -46,6 +46,9 @@ fn main() {
   rederived = Options { lemmas: List.filled_by(2 * pairs, i => "l{i}") }
   check("lemmas that blocks derive too", derived_twice(2 * pairs), 7 * pairs + 3, rederived)
 
+  waiting = Options { lemmas: rederived.lemmas[..pairs] }
+  check("lemmas that would free a step", freeing(pairs), 7 * pairs + 2, waiting)
+
   // Without a limit, the first would have more than 2^60 lines, and the second would take
   // quadratic time. The third has too many steps to begin with.
   check_refused("doubling blocks", doubling(60), size)
@@ -206,6 +209,25 @@ fn derived_twice(count: Int) -> Derivation {
 
   derivation.step("cases", "C", "plain", blocks: blocks)
   derivation.step("goal", "G", "plain", ["cases"] + List.filled_by(count, i => "l{i}"))
+  derivation
+}
+
+// Moving a lemma would free a step from its block, and that would replace the only use of a fact.
+fn freeing(count: Int) -> Derivation {
+  var derivation = started(), blocks = List<Block>(), premises: List<Text> = ["cases"]
+  for i in 0..count {
+    derivation.fact("f{i}", "F{i}")
+    derivation.assumption("a{i}", "A{i}")
+    derivation.step("early{i}", "L{i}", "plain", ["a{i}"])
+    derivation.step("freed{i}", "X{i}", "plain", ["early{i}"])
+    derivation.step("l{i}", "L{i}", "plain")
+    derivation.step("x{i}", "X{i}", "plain", ["f{i}"])
+    blocks.push(Block { assuming: ["a{i}"], shows: "freed{i}" })
+    premises.append(["l{i}", "x{i}"])
+  }
+
+  derivation.step("cases", "C", "plain", blocks: blocks)
+  derivation.step("goal", "G", "plain", premises)
   derivation
 }
 

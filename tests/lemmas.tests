@@ -170,8 +170,8 @@ test "naming a second derivation moves the one that's shown, so the facts stay t
 
 test "a lemma waits for a block that derives it from a fact that would otherwise be lost" {
   sketch = "E!; F!; A?; X < F; L' < A E; Y < L' A; K < A:Y; L < F; M < L; G < X K M"
-  expect arranged(sketch, "L") == "F E [ A L'(A E) Y(L' A) :Y] L(F) X(F) K(:Y) M(L) G(X K M)"
-  expect arranged(sketch, "M") == "F E [ A L'(A E) Y(L' A) :Y] L(F) M(L) X(F) K(:Y) G(X K M)"
+  expect arranged(sketch, "L") == "E [ A L'(A E) Y(L' A) :Y] F L(F) X(F) K(:Y) M(L) G(X K M)"
+  expect arranged(sketch, "M") == "E [ A L'(A E) Y(L' A) :Y] F L(F) M(L) X(F) K(:Y) G(X K M)"
 }
 
 test "a lemma that depends on an assumption opens its block, which comes forward whole" {
@@ -233,12 +233,12 @@ test "a lemma waits for a block if another lemma would otherwise be lost" {
 test "a lemma that has to wait doesn't make another wait" {
   sketch = "E!; F!; A?; B?; L' < A E; M' < B; K < A:L' B:M'; L < F; M < F; G < K L M"
   expect arranged(sketch, "M L") == "F M(F) E [ A L'(A E) :L'] L(F) [ B :M'] K(:L' :M') G(K L M)"
-  expect arranged(sketch, "L M") == "F E [ A L'(A E) :L'] L(F) M(F) [ B :M'] K(:L' :M') G(K L M)"
+  expect arranged(sketch, "L M") == "E [ A L'(A E) :L'] F L(F) M(F) [ B :M'] K(:L' :M') G(K L M)"
 }
 
 test "a lemma waits if a step that it frees would replace the only use of a fact" {
   expect arranged("E!; F!; A?; L' < A; X' < L'; K < A:X'; L < F; X < E; G < K L X", "L")
-    == "F [ A L'(A) X'(L') :X'] L(F) K(:X') E X(E) G(K L X)"
+    == "[ A L'(A) X'(L') :X'] F L(F) K(:X') E X(E) G(K L X)"
 }
 
 // Merging X0 frees X1 from its block, merging that frees X2, and so on.
@@ -260,6 +260,27 @@ test "max_size doesn't cancel a lemma's move" {
   expect limited == whole
 }
 
+// X0 has to wait for a block that needs X1, which has to wait for a block that needs X2, and so on.
+fn waiting_chain() -> Text {
+  steps = List.filled_by(100, i => "A{i}?; F{i}!; X{i + 1} <; X{i}' < A{i} F{i} X{i + 1}")
+  blocks = List.filled_by(100, i => "A{i}:X{i}'").reversed().join(" ")
+  "X0 <; {steps.join("; ")}; K < {blocks}; G < K X0"
+}
+
+test "the call is refused if max_size leaves too little work to place the lemmas" {
+  tight = Options { max_size: 503 }
+  expect explained(waiting_chain(), "", tight) succeeds
+  expect explained(waiting_chain(), "X0", tight) fails :too_large(503)
+  expect explained(waiting_chain(), "X0 F0", tight) fails :not_a_conclusion("F0")
+}
+
+test "lemmas that bring out no repeat aren't refused, however much work they take" {
+  steps = List.filled_by(200, i => "A{i}?; L{i} < A{i}; Y{i} < L{i} S{i}; S{i + 1} < A{i}:Y{i}")
+  sketch = "B?; S0' < B; S0 < B:S0'; {steps.join("; ")}; G < S200"
+  lemmas = List.filled_by(200, i => "L{i}").reversed().join(" ")
+  expect explained(sketch, lemmas, Options { max_size: 1_005 }) == explained(sketch, lemmas)
+}
+
 test "a bad lemma is reported ahead of having too little work to place the others" {
   expect explained(cascade(), "", Options { max_size: 506 }) succeeds
   expect explained(cascade(), "", Options { max_size: 505 }) fails :too_large(505)
@@ -268,12 +289,12 @@ test "a bad lemma is reported ahead of having too little work to place the other
 
 test "a lemma that holds outright isn't given up for the same words under an assumption" {
   sketch = "E!; F!; A?; B?; P' < B E; J < B:P'; P < F; L' < A P; K < A:L'; L < F; G < J K L"
-  expect listed(sketch, "P L").ends_with(" P [A L'] L J K G")
+  expect listed(sketch, "P L") == "E [B P'] F P [A L'] L J K G"
 }
 
 test "a lemma under one assumption isn't given up for the same words under another" {
   sketch = "F!; A?; B?; P < A; L' < P; K < A:L'; P' < B; J < B:P'; L < F; G < K J L"
-  expect listed(sketch, "L P").contains("[A P L']")
+  expect listed(sketch, "L P") == "[A P L'] F L K [B P'] J G"
 }
 
 test "a lemma that's derived both in a block and outright is still derived outright" {
@@ -323,4 +344,38 @@ test "if either of two blocks can keep a fact, it's the one that derives the lat
   blocks = "A?; B?; L' < A F; X < L' A; J < A:X; M' < B F; Y < M' B; K < B:Y"
   expect listed("D!; E!; F!; {blocks}; L < D; M < E; G < J K L M", "L M")
     == "D L F [B M' Y] E M [A X] J K G"
+}
+
+test "a lemma waits for just the first of two blocks that could keep a fact" {
+  sketch = "E!; A?; B?; L' < A E; L'' < B E; K < A:L' B:L''; L <; G < K L"
+  expect listed(sketch, "L") == "E [A L'] L [B, L recalled] K G"
+}
+
+test "a later lemma doesn't spare an earlier one its wait" {
+  sketch = "E!; F!; A?; L' < A; X' < L'; K < A:X'; L < F; X < E; G < K L X"
+  expect listed(sketch, "L X") == "[A L' X'] F L E X K G"
+  expect listed(sketch, "X L") == "E X F L [A, X recalled] K G"
+}
+
+test "a later lemma keeps its own derivation if an earlier one frees another" {
+  sketch = "F!; A?; L' < A; X' < L'; K < A:X'; L < F; X < F; G < K L X"
+  expect listed(sketch, "L") == "F L X' [A, X recalled] K G"
+  expect listed(sketch, "L X") == "F L X [A, X recalled] K G"
+}
+
+test "a lemma doesn't wait for the sake of one that a later merge brings back" {
+  first = "A?; M' < A; P' < M'; J < A:P'"
+  sketch = "{first}; B?; P < B; L' < P; K < B:L'; L <; M <; G < J K L M"
+  expect listed(sketch, each("L M", "L M P")) == "L M P' [A, P recalled] J [B, L recalled] K G"
+}
+
+test "naming a step in a block that's waited for makes no lemma wait longer" {
+  blocks = "A?; W' < A; M' < W'; Y < M'; J < A:Y; W < E; B?; L < B; Z < L W; K < B:Z"
+  sketch = "E!; F!; {blocks}; M < F; G < J K M"
+  expect listed(sketch, each("L M", "L M M'")) == "[A W' M' Y] E W [B L Z] F M J K G"
+}
+
+test "a step that a lemma's block stops needing doesn't stay above it" {
+  blocks = "W <; A?; X' < A W; J < A:X'; X <; B?; L < B; Y < L X J"
+  expect listed("{blocks}; G < W J B:Y", "L") == "X [A, X recalled] J [B L Y] W G"
 }
