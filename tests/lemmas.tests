@@ -379,3 +379,18 @@ test "a step that a lemma's block stops needing doesn't stay above it" {
   blocks = "W <; A?; X' < A W; J < A:X'; X <; B?; L < B; Y < L X J"
   expect listed("{blocks}; G < W J B:Y", "L") == "X [A, X recalled] J [B L Y] W G"
 }
+
+const blocked = "E!; F!; A?; L' < A E; K < A:L'"
+
+test "a waiting lemma's fact waits too, even if it's for a step that the lemma needs" {
+  expect listed("{blocked}; W ~ F; L < W; G < K L", "L") == "E [A L'] F L K G"
+  expect listed("{blocked}; W < F; L < W; G < K L", "L") == "E [A L'] F W L K G"
+  expect listed("{blocked}; L <; B?; Y < B L; M < F B:Y; G < K M", "M")
+    == "E [A L'] L F [B Y] M K G"
+}
+
+test "a waiting lemma's fact goes ahead if the block or another lemma needs it" {
+  expect listed("D!; E!; F!; A?; L' < A E D; L < D F; K < A:L'; G < K L", "L")
+    == "E D [A L'] F L K G"
+  expect listed("{blocked}; W < F; L < W F; G < K L", "L W") == "F W E [A L'] L K G"
+}
