@@ -139,6 +139,29 @@ test "a lemma outside every block only waits if a block above derives something 
   }
 }
 
+test "a line only goes ahead of a waiting lemma if a block needs it, or a step from one" (
+  seed: u32,
+) {
+  sample = sample_of(seed, :rederived)
+  for usual in unfolded(sample, sample.goal()) {
+    if usual.depth > 0 or usual.role is :given { continue }
+    lines = sample.explained(Options { should_fold: false, lemmas: [usual.step] }).lines
+    place = lines.find_last_where(line => derives(line, usual.statement)) else panic("it's shown")
+    needed = needed_by(lines, place)
+    above = List.filled_by(place, at => at)
+    wait_end = above.last_where(at => lines[at].depth > 0 and not needed.has(at)) else continue
+
+    var excused = Set<Int>()
+    for at, line in lines[..=wait_end] {
+      if line.depth > 0 or line.cites.any(citation => citation is :block(_)) {
+        excused.add_all(needed_by(lines, at))
+      }
+    }
+
+    expect excused.size == wait_end + 1
+  }
+}
+
 test "no lemma is folded or lost" (seed: u32) {
   sample = sample_of(seed, each(Shape.all))
   usual = unfolded(sample, sample.goal())
