@@ -2,6 +2,7 @@
 
 ## Open questions
 - **Should a later lemma be able to spare an earlier one its wait?** Here it can't, since a move is judged after the earlier ones only, and otherwise rule 16 could fail. So if moving L would free a step that replaces X and loses X's fact, the list L, X waits, though X, L doesn't.
+- **Should a waiting lemma's unnamed steps wait, as its facts do?** The ticket only names facts. Here they do, so that the lemma still comes straight after what it needs.
 
 ## Rules that must always hold
 1. Every citation points to an earlier line whose assumptions are still in force, or to a whole closed block.
@@ -76,4 +77,5 @@
 - If a conclusion or a block moves above a block that derives it too, that block cites it instead. Its own derivation is dropped, and the rest is laid out as if it had always cited the other.
 - A lemma is lost unless, wherever the unfolded argument without `lemmas` derives it, its statement is still derived under those assumptions, some of them or none. Assumptions go by their statements here. A step that stands in for a lemma in this way isn't folded.
 - The list is the order of priority. A lemma waits only if moving it, after the moves of those listed before it, would lose a starting fact or any lemma. Then the block keeps its derivation, and what would have replaced it waits until that block has closed. If any of several blocks could keep what would be lost, the first does. A lemma isn't lost if a later merge frees a step that stands in for it.
+- A waiting lemma's facts wait too, unless an earlier line needs them, and so do the unnamed steps that it needs. A named step doesn't, and nor does a block that's already ahead, or a step from one.
 - If a move frees a step from its block, and a later step outside derives the same thing, the freed one replaces it. But if the other is then read first, as when it's a later lemma, it's kept instead, so long as such choices change the statements of no block, or of the argument outside them.

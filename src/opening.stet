@@ -12,6 +12,7 @@ import ./gathering { Waits }
 import ./layout { Refusal }
 import ./lemmas { Lemma }
 import ./node { Node }
+import ./postponing { postponed_order }
 import ./replacing { Repeat, Replacer }
 
 // `named` holds the positions of the nodes that show the lemmas.
@@ -90,7 +91,8 @@ fn Opener.has_lost(self, lemma: Lemma) -> Bool {
 fn Opener.finished(self, lemmas: [Lemma]) -> Opened {
   layout = @draft.layout
   named = Set.of(lemmas.flat_map(lemma => @nodes_of(lemma)))
-  order = @draft.reading_order()
+  awaited = Set.of(@standing_waits().values().flat_map(blocks => blocks))
+  order = postponed_order(@draft, awaited, named)
   var positions = List<Size>.filled(layout.size, 0)
   for position, at in order { positions[at] = position }
   for at in 0..layout.size { positions[at] = positions[@draft.stand_in(at)] }

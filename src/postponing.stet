@@ -1,0 +1,41 @@
+// Keeps a waiting lemma's facts and steps with it, rather than above the block that it waits for.
+
+import ./draft { Draft }
+import ./node { Node }
+
+// Returns the draft's reading order, with each fact or unnamed step moved below the awaited blocks
+// that stand between it and its first use.
+pub fn postponed_order(draft: Draft, awaited: Set<Size>, named: Set<Size>) -> List<Size> {
+  var order = draft.reading_order()
+  if awaited.is_empty() { return order }
+
+  var stops = Map<Size, List<Size>>()  // By home, the positions of its awaited blocks.
+  for position, at in order {
+    if awaited.has(at) { stops.get_or_insert(draft.home(at), []).push(position) }
+  }
+
+  // Each node goes to a position, and after the node that's already there. Until a node is reached,
+  // its key is the least of its users'.
+  layout = draft.layout
+  var keys = List<(Size, Bool)>.filled(layout.size, (order.size, false))
+  for position, at in reverse order {
+    first_use = replace(edit keys[at], (position, false))
+    if can_wait(layout, at) and not named.has(at) and stops.get(draft.home(at)) is some(beside) {
+      above_use = beside[..beside.partition_point(stop => (stop, false) < first_use)]
+      if above_use.last() is some(stop) and stop > position { keys[at] = (stop, true) }
+    }
+
+    for premise in layout[at].premises.map(each => draft.stand_in(each)) {
+      keys[premise] = min(keys[premise], keys[at])
+    }
+  }
+
+  order.sort_by(at => keys[at])
+  order
+}
+
+// A block stays, since whatever got ahead of it could bring out a repeat. So does a step from one.
+fn can_wait(layout: [Node], at: Size) -> Bool {
+  layout[at].kind is :fact | :inference | :routine
+    and not layout[at].premises.any(premise => layout[premise].kind is :block(_))
+}
