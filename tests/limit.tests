@@ -64,8 +64,8 @@ test "with any options, max_size either refuses the call or changes nothing" (
   should_fold: Bool,
   facts_in_place: Bool,
 ) {
-  derivation = derivation_of(tangle(each(Link.all), 1 + count % 60))
-  options = Options { should_fold, facts_in_place, lemmas: ["X0", "X{spare % (1 + count % 60)}"] }
+  derivation = derivation_of(tangle(each(Link.all), 1 + count % 120))
+  options = Options { should_fold, facts_in_place, lemmas: ["X0", "X{spare % (1 + count % 120)}"] }
   limit = resolve(derivation, "G").size + spare
   limited = explain(derivation, "G", Options { ..options, max_size: limit }) catch problem {
     expect problem == :too_large(limit)
