@@ -124,6 +124,7 @@ fn Opener.attempt_lemma(edit self, lemma: Lemma) -> Outcome fails Refusal | Stuc
 // Makes the move if it brings out no repeat, once whatever has to wait does. Otherwise this merges
 // the repeats, and fixes nothing.
 fn Opener.attempt(edit self, move: Move) -> Outcome fails Refusal | StuckRivals {
+  // A wait stands once it's settled, or else later lemmas could decide it.
   var waits: Waits = if move is :rest { @standing_waits() } else { Map() }
   checkpoint = @draft.checkpoint()
   first_cut = @draft.places.next_cut()
@@ -146,25 +147,24 @@ fn Opener.attempt(edit self, move: Move) -> Outcome fails Refusal | StuckRivals 
 
     if failed.any(repeat => passed[repeat] == repeat.again) { fail StuckRivals {} }
     @draft.undo_to(checkpoint)
+    @draft.places.forget_from(first_cut)
     for repeat in failed { waits.get_or_insert(repeat.first, []).push(passed[repeat]) }
   }
 }
 
 // Leaves out the waits that later moves and merges have ended.
 fn Opener.standing_waits(self) -> Waits {
-  Map.of_pairs(
-    @waits.map(
-      (node, blocks) => (
-        node,
-        blocks.filter(block => {
-          @draft.is_shown(node)
-            and @draft.is_shown(block)
-            and @draft.home(block) == @draft.home(node)
-            and @draft.is_before(block, node)
-        }),
-      )
-    )
-  )
+  var standing = copy @waits
+  for node, edit blocks in standing {
+    blocks.retain(block => {
+      @draft.is_shown(node)
+        and @draft.is_shown(block)
+        and @draft.home(block) == @draft.home(node)
+        and @draft.is_before(block, node)
+    })
+  }
+
+  standing
 }
 
 // Returns the repeats of these nodes, each with the block around it that has been passed.

@@ -38,6 +38,9 @@ pub fn Places.just_before(edit self, place: Place) -> Place {
 // Every stretch that's cut from now on has at least this number.
 pub fn Places.next_cut(self) -> Size { @marks.size }
 
+// Frees the places that were made from `first_cut` on, none of which may be in use.
+pub fn Places.forget_from(edit self, first_cut: Size) { @marks.truncate(first_cut) }
+
 // Returns the first loose place in the stretch that held this place before `first_cut` was made.
 pub fn Places.loosened(edit self, place: Place, first_cut: Size) -> Place {
   var stretch = place.stretch
