@@ -38,8 +38,8 @@
 - A block is cited by the numbers of its first and last lines.
 - A routine step is still shown if it's the goal, ends a block, has no premises, is named in `lemmas`, or is needed by two lines that are shown.
 - An outline says how many steps were folded into a line, and prose doesn't.
-- Line breaks in a statement or a wording are written as spaces, including Unicode's other five (VT, FF, NEL, LS and PS). Nothing else is escaped.
-- Prose is only wrapped at a single space. Tabs and runs of spaces are kept as they are.
+- Line breaks in a statement or a wording are written as spaces, including Unicode's other five (VT, FF, NEL, LS and PS). Spaces and tabs beside them, and at either end, are dropped. Nothing else is escaped.
+- Prose is only wrapped at a single space. Other tabs and runs of spaces are kept as they are.
 - `max_size` counts steps and blocks before repeats are merged and routine steps are folded. A repeat of what's already known counts as one, without its reasons. It has no default, and doesn't count text.
 - If the goal uses more steps and blocks than `max_size`, that's reported ahead of an open assumption.
 - `max_size` may refuse sound input that fits but is tangled, as `too_large`. All the rounds of merging together may lay out 16 times as many steps, blocks and premises as `max_size` plus the premises that the goal's reasoning has. They may look up assumptions 16 times as often as that, plus half the square of `max_size`.
@@ -76,6 +76,6 @@
 - A lemma that's derived in several blocks has a line in each, as early as it can be there. Only the block that's first, after the moves of the earlier lemmas, comes forward. None does if the lemma has been shown by then, or is also derived outside that block.
 - If a conclusion or a block moves above a block that derives it too, that block cites it instead. Its own derivation is dropped, and the rest is laid out as if it had always cited the other.
 - A lemma is lost unless, wherever the unfolded argument without `lemmas` derives it, its statement is still derived under those assumptions, some of them or none. Assumptions go by their statements here. A step that stands in for a lemma in this way isn't folded.
-- The list is the order of priority. A lemma waits only if moving it, after the moves of those listed before it, would lose a starting fact or any lemma. Then the block keeps its derivation, and what would have replaced it waits until that block has closed. If any of several blocks could keep what would be lost, the first does. A lemma isn't lost if a later merge frees a step that stands in for it.
+- The list is the order of priority. A lemma waits only if moving it, after the moves of those listed before it, would lose a starting fact or any lemma. Then the block keeps its derivation, and what would have replaced it waits until that block has closed. If any of several blocks could keep what would be lost, the first does. A lemma isn't lost if a later merge frees a step that stands in for it, though it may then come after lemmas that are listed later.
 - A waiting lemma's facts wait too, unless an earlier line needs them, and so do the unnamed steps that it needs. A named step doesn't, and nor does a block that's already ahead, or a step from one.
 - If a move frees a step from its block, and a later step outside derives the same thing, the freed one replaces it. But if the other is then read first, as when it's a later lemma, it's kept instead, so long as such choices change the statements of no block, or of the argument outside them.

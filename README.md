@@ -68,6 +68,8 @@ demo/main.stet is a larger example: a version conflict, with two cases that shar
 
 Steps and rules can be added in any order. **Steps with the same statement count as the same conclusion,** so don't use one text for two things. They have to match exactly, even in their spaces and line breaks. The package takes your word that each step follows from its premises.
 
+The prose and the outline write each line break in your words as a space, and drop the spaces and tabs beside it and at either end. Nothing else is escaped, so in an outline, a statement that starts with `| ` looks as if it's inside a block. `lines` has your exact words.
+
 `Options { should_fold: false }` shows the routine steps too.
 
 ## Making a search readable
@@ -136,14 +138,21 @@ Console.print(argument.explain(steps, "six", argument.Options { lemmas: ["three"
 They come in the order listed, each straight after whatever it needs that isn't shown yet. Each has a line of its own, even if its rule is routine. An id that names a fact, an assumption or nothing fails with `not_a_conclusion`.
 
 The argument's other rules still hold, so:
-- A lemma that the goal doesn't use is left out.
-- One that depends on an assumption stays in its block. It comes first there, and the whole block moves forward.
-- If a conclusion has two derivations, naming the one that's dropped moves the one that's shown.
-- If an earlier block derives the same thing, it cites your lemma instead. But if that would lose a starting fact or another lemma, yours comes after that block. Where several such blocks are involved, more lemmas may wait than strictly have to. NOTES.md has the exact rule.
+- A lemma that the goal doesn't use is left out, with no warning. So is one that only serves a conclusion's second derivation, which is dropped.
+- Naming a step that isn't shown moves any shown step with the same statement. That goes for a dead end too, so take care with a statement such as "contradiction".
+- A lemma that depends on an assumption stays in its block. It comes first there, and the whole block moves forward. Ahead of the block come what the lemma needs, then any later lemmas that the block needs, and then the rest of what it needs.
+- If several blocks derive a lemma, only the first moves forward, even if another would show it sooner. To choose another, name a step that only that block has.
+- If an earlier block derives the same thing, it cites your lemma instead. But if that would lose a starting fact or any of your lemmas, yours waits until after that block, and so do its facts. A lemma counts as lost if it would only be derived under other assumptions than it had, or more of them.
+
+Your list is the order of priority. Each move is judged after those listed before it, so adding a lemma at the end never makes an earlier one wait, unless the new one would otherwise be lost. If a lemma waits and you'd rather it didn't, try another order. NOTES.md has the exact rules.
 
 ## Size
 
-A chain of a million steps, each with a new fact, takes a few seconds to explain and write both ways, with or without those three options or a thousand lemmas. But some input is much slower. A step has to be repeated in each separate block whose assumption it depends on, so a small derivation can have an exponentially long argument. Blocks that are nested thousands deep can take quadratic memory: 1.4 GB at a depth of 10,000. And where one statement has different derivations, merging them can be contrived to take quadratic or even exponential time, though the argument is short.
+A chain of a million steps, each with a new fact, takes a few seconds to explain and write both ways, with or without those three options or a thousand lemmas. Blocks can share their assumptions' ids freely: 200,000 steps that do take 0.25 GB. But some input is much slower:
+- A step has to be repeated in each separate block whose assumption it depends on, so a small derivation can have an exponentially long argument. A search that caches its results is enough. One of 120 steps became four million lines, in 2 GB, so `max_size` is worth setting even for input that you trust.
+- Blocks that are nested thousands deep can take quadratic time, and their indentation makes the text as large.
+- Where one statement has different derivations, merging them can be contrived to take quadratic or even exponential time, though the argument is short.
+- If any statement is derived both in a block and outside it, each lemma and each wait can take a pass over the argument. Most take far less. But a million steps took 30 s, where each of a thousand lemmas was in a block that needed the next one's.
 
 If you don't trust the input, pass `Options { max_size: 10_000 }`. Then `explain` fails with `too_large` if it would lay out more steps and blocks than that, or if nesting, repeating and merging them takes far more work than that size should (NOTES.md has the rule). At that limit, the contrived inputs that we tried took under two seconds, or five with four million premises. The worst case still grows with the square of the limit, so keep it modest. Limit the input's own size and the length of its statements too, since `max_size` doesn't, and each line has its own copy of its statement.
 
@@ -172,9 +181,10 @@ The rules on starting facts compare an argument with the plain one, which has no
 - Every step that's shown is used, no block is gone through again while it can be cited, and routine steps are folded wherever they can be.
 - `max_citations` changes no argument that's within it, and only shows a step that wouldn't fit its line, or that two lines then need. Where branches share nothing, it folds what a slow model does.
 - `facts_in_place` gives each fact where NOTES.md says, and moves no conclusion. `remind_beyond` repeats just the statements that are far enough back, and changes nothing else.
-- `lemmas` come in the order listed, and none is folded. Where each statement has one derivation and no lemma depends on an assumption, the lines outside blocks come in a slow model's order. Where statements repeat, the tests ask less, and a lemma can be lost or come late (see REVIEWS.md). A refusal names the first bad id, and any other problem comes ahead of it.
+- `lemmas` come in the order listed, and none is folded. Where each statement has one derivation and no lemma depends on an assumption, the lines outside blocks come in a slow model's order. With lemmas in blocks too, a line only comes before one for its sake or an earlier one's. A refusal names the first bad id, and any problem that the argument has without lemmas comes ahead of it.
+- No lemma is lost. Adding one makes no earlier one wait, unless the new one would be lost, and a waiting lemma's facts wait with it. That a lemma only waits when it has to is tested just on examples.
 - A conclusion is derived in a block only if it depends on one of that block's assumptions.
 - Circular or incomplete reasoning is refused for a true reason, and sound reasoning is accepted.
 - Each line's statement, depth and citations can be read back from the outline and from the prose. Each line break in your words is written as a space, and wrapping changes only where rows end.
 - If no two steps state the same thing, nothing is laid out only to be dropped. Supplying steps twice lays out no more reasoning.
-- `max_size` refuses what's too large, and changes no argument that it accepts, whatever the other options are. test/large.stet tries it, and the package's speed, at 100,000 steps.
+- `max_size` refuses what's too large, and changes no argument that it accepts, whatever the other options are. test/large.stet tries it, and the package's speed, at 100,000 steps, and test/memory.stet measures memory where blocks share their assumptions.

@@ -1,5 +1,7 @@
 # Reviews
 
+Bugs 1 to 3 below have been fixed, and so have the points on `max_size` canceling a move, on one lemma taking a minute and on quadratic memory. The owner chose to keep the other points as they are, and README.md describes them.
+
 ## 2027-01-08, at 372af0e
 
 Two bugs, both in `lemmas`. Both need a statement that's derived more than once.
