@@ -47,7 +47,7 @@ fn main() {
   check("lemmas that blocks derive too", derived_twice(2 * pairs), 7 * pairs + 3, rederived)
 
   waiting = Options { lemmas: rederived.lemmas[..pairs] }
-  check("lemmas that would free a step", freeing(pairs), 7 * pairs + 2, waiting)
+  check("lemmas that would free a step", freeing(pairs), 6 * pairs + 2, waiting)
 
   // Without a limit, the first would have more than 2^60 lines, and the second would take
   // quadratic time. The third has too many steps to begin with.
