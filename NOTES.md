@@ -33,6 +33,7 @@
 - Of two derivations of one conclusion, the one that's read first is kept. The reasons for what's already known or given aren't read. A fact that the goal uses wins over any derivation of the same statement.
 - Without `facts_in_place`, facts are stated outside every block.
 - A block closes assumptions by id, and not by statement. It shows all of them, even unused or known ones. A block that assumes nothing is a plain premise.
+- Steps that give the same block share it. If they list its assumptions in different orders, it shows one of those, whatever the options are.
 - If a block makes an assumption whose id is already in force where the block is shown, steps cite the outer one, and aren't kept in the inner block for its sake.
 - A block whose conclusion is already known ends with a line that recalls it.
 - A block is cited by the numbers of its first and last lines.

@@ -15,7 +15,7 @@ pub fn lay_out_merged(take nodes: List<Node>, edit budget: Budget) -> List<Node>
 
 // Returns none if nothing is repeated. The result has to be laid out again, since it still has the
 // nodes that only a repeat used, and others may no longer belong in their blocks.
-pub fn merge_repeats(layout: [Node]) -> List<Node>? {
+fn merge_repeats(layout: [Node]) -> List<Node>? {
   require not layout.is_empty()
 
   var merger = Merger { positions: List<Size>.filled(layout.size, 0) }

@@ -394,3 +394,8 @@ test "a waiting lemma's fact goes ahead if the block or another lemma needs it" 
     == "E D [A L'] F L K G"
   expect listed("{blocked}; W < F; L < W F; G < K L", "L W") == "F W E [A L'] L K G"
 }
+
+test "a block that two steps share keeps one order of assumptions, whichever is named" {
+  sketch = "A?; B?; X < A B; K < A,B:X; L < B,A:X; G < K L"
+  expect listed(sketch, each("K", "L")).cut(']').0 == listed(sketch, "").cut(']').0
+}

@@ -34,6 +34,28 @@ fn needed_by(lines: [Line], last: Int) -> Set<Int> {
   needed
 }
 
+// Steps that give one block share it, even if they list its assumptions in different orders. This
+// returns the sample with each in the order that the argument without lemmas shows.
+fn with_shown_orders(take sample: Sample) -> Sample {
+  lines = unfolded(sample, sample.goal())
+  for citation in lines.flat_map(line => line.cites) {
+    :block(span) = citation else continue
+    others = lines[span.first + 1..].find_where(line => line.role is not :also_assumed)
+    count = 1 + (others else panic("a block has a conclusion"))
+    assuming = lines[span.first..span.first + count].filter_map(line => line.step.to_int())
+    for edit step in sample.steps {
+      for edit premise in step.premises {
+        if "{premise.step}" == lines[span.last].step
+            and Set.of(premise.assuming) == Set.of(assuming) {
+          premise.assuming = assuming
+        }
+      }
+    }
+  }
+
+  sample
+}
+
 test "the argument is each lemma's own in turn, and then the goal's, without what's been shown" (
   seed: u32,
 ) {
@@ -41,7 +63,8 @@ test "the argument is each lemma's own in turn, and then the goal's, without wha
   goal = sample.goal()
   lemmas = sample.lemmas(seed).filter(at => sample.open_assumptions(at).is_empty())
   used = lemmas.filter(at => at == goal or sample.support(goal).has(at))
-  parts = (used + [goal]).map(at => unfolded(sample, at))
+  model = with_shown_orders(sample)
+  parts = (used + [goal]).map(at => unfolded(model, at))
 
   lines = unfolded(sample, goal, lemmas)
   expect lines[..parts[0].size] == parts[0] and lines.size == unfolded(sample, goal).size
