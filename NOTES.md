@@ -1,26 +1,20 @@
 # Notes
 
-## Open questions
-- **Should a later lemma be able to spare an earlier one its wait?** Here it can't, since a move is judged after the earlier ones only, and otherwise rule 16 could fail. So if moving L would free a step that replaces X and loses X's fact, the list L, X waits, though X, L doesn't.
-- **Should a waiting lemma's unnamed steps wait, as its facts do?** The ticket only names facts. Here they do, so that the lemma still comes straight after what it needs.
-
 ## Rules that must always hold
+These hold with any mix of options.
+
 1. Every citation points to an earlier line whose assumptions are still in force, or to a whole closed block.
 2. A conclusion that's needed twice in one scope is derived once.
-3. Folding never hides a starting fact that the result depends on.
-4. The argument ends with my goal, outside every assumption, and has no step that the goal doesn't use.
+3. The goal leads back to the same starting facts whatever the options are, so folding never hides one.
+4. The argument ends with my goal, outside every block, and has no step that the goal doesn't use. Every assumption stands at the top of a block, and the goal depends on none of them.
 5. A conclusion is derived in a block only if it depends on one of that block's assumptions.
 6. A line has a number exactly when the text refers to it by one, and the numbers count up from 1.
 7. Reasoning that's circular, has a gap or leaves an assumption open is refused, and never shown as an argument.
-8. Every assumption stands at the top of a block, and the goal depends on none of them.
-9. No line with a step folded into it cites more than my `max_citations`.
-10. With any mix of options, the goal leads back to the same starting facts, and all of these rules hold.
-11. `max_citations`, `facts_in_place` and `remind_beyond` are off by default, and change no answer while they're off.
-12. My lemmas come as early as they can, taken in the order that I list them.
-13. With no lemmas named, every answer is as before.
-14. Naming lemmas never loses one that the argument derives without them.
-15. With any options, `max_size` either refuses the call or changes nothing.
-16. Adding a lemma to the end of my list never makes an earlier one wait for a block, unless the new one would otherwise be lost.
+8. No line with a step folded into it cites more than my `max_citations`.
+9. `max_size` either refuses the call or changes nothing.
+10. My lemmas come as early as they can, taken in the order that I list them.
+11. Naming lemmas never loses one that the argument derives without them.
+12. Adding a lemma to the end of my list never makes an earlier one wait for a block, unless the new one would otherwise be lost.
 
 ## Other rules
 - Only exactly equal statements are one conclusion. Two that differ just in their line breaks are two, though they're printed alike.
