@@ -193,6 +193,58 @@ fn unworded(sketch: Str, options: Options = Options {}) -> Argument {
   explain(derivation_of(sketch, is_worded: false), "G", options)
 }
 
+test "an outline's numbers line up on the right" {
+  rows = unworded("F!; A?; B?; C?; D?; E?; G < A:F B:F C:F D:F E:F").outline().lines()
+  expect rows[0] == " 1. F  [given]"
+  expect rows[rows.size - 2] == "11. | F  [recalled from 1]"
+  expect rows[rows.size - 1] == "    G  [from 2-3, 4-5, 6-7, 8-9 and 10-11]"
+}
+
+fn just_given(statement: Str) -> Argument {
+  var derivation = Derivation()
+  derivation.fact("G", statement)
+  explain(derivation, "G")
+}
+
+test "wrapping counts a wide letter as two columns" {
+  made = just_given("字字 字字 字字")
+  expect made.prose(22) == "We are given that 字字\n字字 字字."
+  expect made.prose(21) == "We are given that\n字字 字字 字字."
+}
+
+test "an outline tidies a statement's spaces and escapes nothing, and its line has it exactly" {
+  made = just_given(" | a  \n\n b ")
+  expect made.outline() == "| a b  [given]"
+  expect made.lines.map(line => copy line.statement) == [" | a  \n\n b "]
+}
+
+test "statements that differ just in a line break are two, though they're written alike" {
+  var derivation = Derivation()
+  derivation.rule("rule", "")
+  derivation.fact("E", "a\nb")
+  derivation.fact("F", "a b")
+  derivation.step("G", "G", "rule", ["E", "F"])
+  expect explain(derivation, "G").outline() == """
+    a b  [given]
+    a b  [given]
+    G  [from the 2 lines above]
+    """
+}
+
+test "a blank wording goes unmentioned" {
+  var derivation = Derivation()
+  derivation.rule("rule", " \n")
+  derivation.fact("F", "F")
+  derivation.step("G", "G", "rule", ["F"])
+  expect explain(derivation, "G").prose() == "Since F, it follows that G."
+  expect explain(derivation, "G").outline() == "F  [given]\nG  [from the line above]"
+}
+
+test "a goal that's a fact needs a max_size of 1" {
+  expect unworded("G!", Options { max_size: 0 }) fails :too_large(0)
+  expect unworded("G!", Options { max_size: 1 }).outline() == "G  [given]"
+}
+
 fn outline_in_place(sketch: Str) -> Text {
   unworded(sketch, Options { facts_in_place: true }).outline()
 }

@@ -395,6 +395,17 @@ test "a waiting lemma's fact goes ahead if the block or another lemma needs it" 
   expect listed("{blocked}; W < F; L < W F; G < K L", "L W") == "F W E [A L'] L K G"
 }
 
+test "a lemma still waits if facts are given in place" {
+  expect listed("{blocked}; L < F; G < K L", "L", Options { facts_in_place: true })
+    == "[A E L'] F L K G"
+}
+
+test "naming a dead end moves the step that has its statement, even if the dead end is broken" {
+  sketch = "F!; A?; W < F; X < A; K < A:X; X' < nowhere; G < W K"
+  expect listed(sketch, "") == "F W [A X] K G"
+  expect listed(sketch, "X'") == "[A X] F W K G"
+}
+
 test "a block that two steps share keeps one order of assumptions, whichever is named" {
   sketch = "A?; B?; X < A B; K < A,B:X; L < B,A:X; G < K L"
   expect listed(sketch, each("K", "L")).cut(']').0 == listed(sketch, "").cut(']').0
