@@ -1,11 +1,11 @@
 // Runs the passes that take a derivation to its final layout.
 
-import ./budget { Budget }
+import ./budget { Budget, TooLarge }
 import ./derivation { Derivation }
 import ./facts { check_same_facts, uses_fact }
 import ./folding { fold_routine }
 import ./giving { give_facts_in_place }
-import ./layout { Refusal }
+import ./layout { OpenAssumption }
 import ./lemmas { check_lemmas, find_lemmas }
 import ./merging { lay_out_merged }
 import ./node { Node, drop_repeated_premises }
@@ -49,8 +49,8 @@ pub fn arrange(derivation: Derivation, goal: Str, options: Options) -> List<Node
   var named = List<Size>()
   if not options.lemmas.is_empty() {
     lemmas = find_lemmas(derivation, options.lemmas, layout)
-    opened = open_with_lemmas(layout, lemmas, options.max_size) catch _ {
-      fail :too_large(options.max_size else panic("only max_size can refuse a lemma's move"))
+    opened = open_with_lemmas(layout, lemmas, options.max_size) catch refusal {
+      fail :too_large(refusal.limit)
     }
 
     if not check_same_facts(layout, opened.layout) {
@@ -68,15 +68,17 @@ pub fn arrange(derivation: Derivation, goal: Str, options: Options) -> List<Node
 
 // Returns the layout with all of its routine steps.
 pub fn unfolded(derivation: Derivation, goal: Str, max_size: Size?) -> List<Node> fails Problem {
-  simplest_layout(resolve(derivation, goal), max_size) catch Refusal(refusal) {
+  nodes = resolve(derivation, goal)
+  simplest_layout(nodes, max_size) catch refusal {
     match refusal {
-      :open_assumption(step) => fail :open_assumption(derivation.steps.key_at(step))
-      :too_large(limit) => fail :too_large(limit)
+      OpenAssumption { step } => fail :open_assumption(derivation.steps.key_at(step))
+      TooLarge { limit } => fail :too_large(limit)
     }
   }
 }
 
-fn simplest_layout(take nodes: List<Node>, max_size: Size?) -> List<Node> fails Refusal {
+fn simplest_layout(take nodes: List<Node>, max_size: Size?) -> List<Node>
+    fails OpenAssumption | TooLarge {
   // A premise is copied into each block that repeats its step, so a repeated one would add up.
   drop_repeated_premises(edit nodes)
 

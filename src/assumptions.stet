@@ -1,14 +1,13 @@
 // Works out which assumptions each node depends on.
 
-import ./budget { Budget }
-import ./layout { Refusal }
+import ./budget { Budget, TooLarge }
 import ./node { Node }
 import ./sets { Assumptions, Sets }
 
 // Returns, for each node, the assumptions that it relies on outside any block that assumes them.
 // Each is represented by its leader.
 pub fn open_assumptions(nodes: [Node], edit sets: Sets, edit budget: Budget) -> List<Assumptions>
-    fails Refusal {
+    fails TooLarge {
   leaders = find_leaders(nodes)
   var open = List<Assumptions>()
   for at, node in nodes {

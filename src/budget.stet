@@ -8,7 +8,6 @@
 // cheaper, and plain nesting needs a quadratic number of them, so they have an allowance of their
 // own.
 
-import ./layout { Refusal }
 import ./node { Node }
 
 // Ordinary input is laid out two or three times.
@@ -17,15 +16,17 @@ const spare_factor = 16
 // This many lookups take about as long as laying out a premise.
 const lookups_per_work = 16
 
+pub data TooLarge { limit: Size }
+
 pub type Budget { max_size: Size?, work_left: Int = 0, lookups_left: i128 = 0 }
 
 // The nodes' own premises are allowed for, so that a derivation isn't refused just for being dense.
-pub fn Budget.new(nodes: [Node], max_size: Size?) -> Budget fails Refusal {
+pub fn Budget.new(nodes: [Node], max_size: Size?) -> Budget fails TooLarge {
   limit = max_size else return Budget { max_size }
 
   // This doesn't wait for the nodes to be laid out, since their assumptions are worked out first,
   // which can be slow.
-  if nodes.size > limit { fail :too_large(limit) }
+  if nodes.size > limit { fail TooLarge { limit } }
 
   work_left = spare_factor * (limit + nodes.sum(node => node.premises.size))
   lookups_left = lookups_per_work * i128(work_left) + i128(limit) * limit / 2
@@ -33,19 +34,19 @@ pub fn Budget.new(nodes: [Node], max_size: Size?) -> Budget fails Refusal {
 }
 
 // Accounts for a node that brings the current layout to `size` nodes.
-pub fn Budget.spend(edit self, node: Node, size: Size) fails Refusal {
-  if @max_size is some(limit) and size > limit { fail :too_large(limit) }
+pub fn Budget.spend(edit self, node: Node, size: Size) fails TooLarge {
+  if @max_size is some(limit) and size > limit { fail TooLarge { limit } }
   @spend_work(1 + node.premises.size)
 }
 
-pub fn Budget.spend_work(edit self, count: Int) fails Refusal {
+pub fn Budget.spend_work(edit self, count: Int) fails TooLarge {
   limit = @max_size else return
   @work_left -= count
-  if @work_left < 0 { fail :too_large(limit) }
+  if @work_left < 0 { fail TooLarge { limit } }
 }
 
-pub fn Budget.spend_lookups(edit self, count: Int) fails Refusal {
+pub fn Budget.spend_lookups(edit self, count: Int) fails TooLarge {
   limit = @max_size else return
   @lookups_left -= count
-  if @lookups_left < 0 { fail :too_large(limit) }
+  if @lookups_left < 0 { fail TooLarge { limit } }
 }

@@ -6,22 +6,23 @@
 // while it's in force still counts as the outer block's.
 
 import ./assumptions { left_open, open_assumptions }
-import ./budget { Budget }
+import ./budget { Budget, TooLarge }
 import ./node { Kind, Node, reordered }
 import ./sets { Assumptions, Sets }
 
-pub type Refusal = open_assumption(Size) | too_large(Size)
+// The goal relies on this assumption outside any block that makes it.
+pub data OpenAssumption { step: Size }
 
 // Returns the nodes that the goal uses, in reading order. A block is laid out as its assumptions,
 // then what's inside it, and last its own node, which closes it. A node that says what's already
 // known is laid out as a `:repeat`, for merging to remove.
-pub fn lay_out(nodes: [Node], edit budget: Budget) -> List<Node> fails Refusal {
+pub fn lay_out(nodes: [Node], edit budget: Budget) -> List<Node> fails OpenAssumption | TooLarge {
   require not nodes.is_empty()
 
   goal = nodes.size - 1
   var sets = Sets()
   open = open_assumptions(nodes, edit sets, edit budget)
-  if left_open(nodes, sets, open) is some(at) { fail :open_assumption(nodes[at].step) }
+  if left_open(nodes, sets, open) is some(at) { fail OpenAssumption { step: nodes[at].step } }
 
   // A stack of tasks stands in for recursion, since a solver's chains can be very long.
   var placer = Placer {

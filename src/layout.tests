@@ -47,17 +47,17 @@ test "a block keeps all of its assumptions, in the order given" {
 }
 
 test "an assumption that's also used outside its block is refused" {
-  expect laid_out("A?; X < A; L < A:X; G < L X") fails Refusal.open_assumption(0)
-  expect laid_out("G?") fails Refusal.open_assumption(0)
+  expect laid_out("A?; X < A; L < A:X; G < L X") fails OpenAssumption { step: 0 }
+  expect laid_out("G?") fails OpenAssumption { step: 0 }
 }
 
 test "the limit counts steps and blocks" {
   expect laid_out("A?; X < A; G < A:X", 4) == "[ A X(A) :X] G(:X)"
-  expect laid_out("A?; X < A; G < A:X", 3) fails Refusal.too_large(3)
+  expect laid_out("A?; X < A; G < A:X", 3) fails TooLarge { limit: 3 }
 }
 
 test "the limit counts a step each time that it's repeated" {
   sketch = "A?; X < A; Y < X; G < A:X A:Y"
   expect laid_out(sketch, 8) == "[ A X(A) :X] [ A X(A) Y(X) :Y] G(:X :Y)"
-  expect laid_out(sketch, 7) fails Refusal.too_large(7)
+  expect laid_out(sketch, 7) fails TooLarge { limit: 7 }
 }

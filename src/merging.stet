@@ -1,12 +1,13 @@
 // Replaces each node that says what the reader already knows with the node that said it first.
 
-import ./budget { Budget }
-import ./layout { Refusal, lay_out }
+import ./budget { Budget, TooLarge }
+import ./layout { OpenAssumption, lay_out }
 import ./node { Node, block_openers }
 
 // A merge can move nodes, and so bring out another repeat. Each round has fewer nodes than the
 // last, because once every block has its own assumptions, nothing is laid out twice.
-pub fn lay_out_merged(take nodes: List<Node>, edit budget: Budget) -> List<Node> fails Refusal {
+pub fn lay_out_merged(take nodes: List<Node>, edit budget: Budget) -> List<Node>
+    fails OpenAssumption | TooLarge {
   loop {
     nodes = lay_out(nodes, edit budget)
     nodes = merge_repeats(nodes) else return nodes

@@ -6,10 +6,9 @@
 // sake.
 
 import ./advancing { Advancer, Move }
-import ./budget { Budget }
+import ./budget { Budget, TooLarge }
 import ./draft { Draft, Effort }
 import ./gathering { Waits }
-import ./layout { Refusal }
 import ./lemmas { Lemma }
 import ./node { Node }
 import ./postponing { postponed_order }
@@ -18,7 +17,7 @@ import ./replacing { Repeat, Replacer }
 // `named` holds the positions of the nodes that show the lemmas.
 pub data Opened { layout: List<Node>, named: List<Size> }
 
-pub fn open_with_lemmas(layout: [Node], lemmas: [Lemma], max_size: Size?) -> Opened fails Refusal {
+pub fn open_with_lemmas(layout: [Node], lemmas: [Lemma], max_size: Size?) -> Opened fails TooLarge {
   // One move may drop a later lemma, and another then free a step that stands in for it. So a lemma
   // is only guarded ahead of its turn if it has been seen to end up lost.
   var at_risk = List<Lemma>(), budget = Budget(layout, max_size)
@@ -38,7 +37,7 @@ pub fn open_with_lemmas(layout: [Node], lemmas: [Lemma], max_size: Size?) -> Ope
 // Of two rivals, the one that's read first should be kept, and that can depend on later lemmas. So
 // this makes the moves again, and lets the order decide. It returns none unless each block ends up
 // with the same statements, since later lemmas mustn't decide what waits.
-fn Opener.replayed(self, lemmas: [Lemma], at_risk: [Lemma]) -> Opened? fails Refusal {
+fn Opener.replayed(self, lemmas: [Lemma], at_risk: [Lemma]) -> Opened? fails TooLarge {
   if not @replacer.has_met_rivals { return none }
 
   var replay = Opener(@draft.layout, lemmas, @budget, leaves_rivals: true)
@@ -68,7 +67,7 @@ fn Opener.new(layout: [Node], lemmas: [Lemma], take budget: Budget, leaves_rival
   Opener { draft, advancer, replacer: Replacer(layout, lemmas, leaves_rivals), budget }
 }
 
-fn Opener.run(edit self, lemmas: [Lemma], at_risk: [Lemma]) fails Refusal | StuckRivals {
+fn Opener.run(edit self, lemmas: [Lemma], at_risk: [Lemma]) fails TooLarge | StuckRivals {
   for lemma in at_risk { @replacer.guard(@draft.layout, lemma) }
 
   // A merge can change what a move needs, or free a lemma from its block, so the moves are then
@@ -113,7 +112,7 @@ fn Opener.nodes_of(self, lemma: Lemma) -> List<Size> {
 
 type Outcome = made | merged
 
-fn Opener.attempt_lemma(edit self, lemma: Lemma) -> Outcome fails Refusal | StuckRivals {
+fn Opener.attempt_lemma(edit self, lemma: Lemma) -> Outcome fails TooLarge | StuckRivals {
   for move in @advancer.moves_for(edit @draft, @nodes_of(lemma)) {
     if @attempt(move) is :merged { return :merged }
   }
@@ -123,7 +122,7 @@ fn Opener.attempt_lemma(edit self, lemma: Lemma) -> Outcome fails Refusal | Stuc
 
 // Makes the move if it brings out no repeat, once whatever has to wait does. Otherwise this merges
 // the repeats, and fixes nothing.
-fn Opener.attempt(edit self, move: Move) -> Outcome fails Refusal | StuckRivals {
+fn Opener.attempt(edit self, move: Move) -> Outcome fails TooLarge | StuckRivals {
   // A wait stands once it's settled, or else later lemmas could decide it.
   var waits: Waits = if move is :rest { @standing_waits() } else { Map() }
   checkpoint = @draft.checkpoint()
@@ -184,7 +183,7 @@ fn Opener.repeats_passed(edit self, moved: [Size]) -> Map<Repeat, Size> {
 }
 
 // Merges as many of the repeats as it can, and returns the others in order.
-fn Opener.merge_some(edit self, take repeats: List<Repeat>) -> List<Repeat> fails Refusal {
+fn Opener.merge_some(edit self, take repeats: List<Repeat>) -> List<Repeat> fails TooLarge {
   // They're tried backward, so that if any of several blocks could keep a fact, the first does.
   repeats.sort_by(repeat => -repeat.again)
 
@@ -198,7 +197,7 @@ fn Opener.merge_some(edit self, take repeats: List<Repeat>) -> List<Repeat> fail
   []
 }
 
-fn Opener.try_merge(edit self, repeats: [Repeat]) -> Bool fails Refusal {
+fn Opener.try_merge(edit self, repeats: [Repeat]) -> Bool fails TooLarge {
   is_merged = @replacer.try_merge(edit @draft, repeats)
   effort = replace(edit @draft.effort, Effort {})
   @budget.spend_work(effort.changes)
