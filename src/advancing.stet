@@ -3,6 +3,7 @@
 
 import ./draft { Draft }
 import ./gathering { Gatherer, Waits }
+import ./home { Home, inside_of, outermost }
 import ./layout { reading_rank }
 import ./places { Place }
 
@@ -15,7 +16,7 @@ pub data Lead { node: Size, blocks: List<Size> = [] }
 pub type Advancer {
   can_repeat: Bool,
   gatherer: Gatherer = Gatherer(),
-  fixed: Map<Size, Set<Size>> = Map(),  // By home. Some may have been loosened or dropped since.
+  fixed: Map<Home, Set<Size>> = Map(),  // Some may have been loosened or dropped since.
 }
 
 pub fn Advancer.new(draft: Draft) -> Advancer { Advancer { can_repeat: draft.can_repeat() } }
@@ -45,9 +46,9 @@ pub fn Advancer.make(edit self, edit draft: Draft, move: Move, waits: Waits) -> 
     :lemma(lead) => {
       if lead.blocks.is_empty() and draft.place(lead.node).is_fixed() { return [] }
 
-      outermost = lead.blocks.last() else lead.node
-      @gatherer.catch_up(edit draft, outermost)
-      var moved = @fix(edit draft, [lead.node], outermost, waits)
+      last = lead.blocks.last() else lead.node
+      @gatherer.catch_up(edit draft, last)
+      var moved = @fix(edit draft, [lead.node], last, waits)
       for block in lead.blocks {
         @gatherer.bring_forward(edit draft, block)
         @fixed.get_or_insert(draft.home(block), Set()).put(block)
@@ -60,12 +61,12 @@ pub fn Advancer.make(edit self, edit draft: Draft, move: Move, waits: Waits) -> 
     }
     :rest => {
       @gatherer.finish_all(edit draft)
-      @fix(edit draft, @fixed_in(draft, draft.outermost()) + [draft.goal()], none, waits)
+      @fix(edit draft, @fixed_in(draft, outermost) + [draft.goal()], none, waits)
     }
   }
 }
 
-fn Advancer.fixed_in(self, draft: Draft, home: Size) -> List<Size> {
+fn Advancer.fixed_in(self, draft: Draft, home: Home) -> List<Size> {
   once_fixed = @fixed.get(home) else return []
   var nodes = once_fixed.keys()
   nodes.retain(at => draft.is_shown(at) and draft.home(at) == home and draft.place(at).is_fixed())
@@ -87,7 +88,7 @@ fn Advancer.fix(
   within: Size?,
   waits: Waits,
 ) -> List<Size> {
-  var filling = Map<Size, Size>()  // By home, the stretch that nodes join, if not their own.
+  var filling = Map<Home, Size>()  // The stretch that nodes join, if not their own.
   if within is some(last) { filling[draft.home(last)] = draft.place(last).stretch }
 
   var order = List<Size>(), tasks = nodes.reversed().map(at => Task.visit(at))
@@ -124,7 +125,7 @@ fn Advancer.fix(
 
 // Says whether a node that `user` needs is in an outer home or an earlier stretch.
 fn Advancer.is_sure_to_precede(self, draft: Draft, at: Size, user: Size) -> Bool {
-  if draft.home(at) != draft.home(user) { return draft.home(at) > draft.home(user) }
+  if draft.home(at) != draft.home(user) { return draft.home(user).is_inside(draft.home(at)) }
   draft.place(at).stretch != draft.place(user).stretch and not @gatherer.may_take(draft, at)
 }
 
@@ -138,5 +139,5 @@ fn Advancer.needs_of(self, draft: Draft, at: Size, waits: Waits) -> List<Size> {
     needs = needs[..steps] + blocks + needs[steps..]
   }
 
-  if layout[at].kind is :block(_) { @fixed_in(draft, at) + needs } else { needs }
+  if layout[at].kind is :block(_) { @fixed_in(draft, inside_of(layout, at)) + needs } else { needs }
 }

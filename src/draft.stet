@@ -1,13 +1,14 @@
 // A layout that can be changed a little at a time, and changed back.
 //
 // Nodes go by their positions in the layout that it began as. A node's home only ever moves
-// outward, so of two homes around a node, the inner one has the lower position.
+// outward, so that layout's numbering of homes stays right.
 
-import ./node { Node, homes_of }
+import ./home { Home, assumed_by, block_of, homes_of, inside_of, outermost }
+import ./node { Node }
 import ./places { Place, Places }
 
 pub data Entry {
-  home: Size,
+  home: Home,
   place: Place,
   uses: Size,         // How often it's a premise, or the goal. At 0, it has been dropped.
   stand_in: Size,     // The node that has replaced it, or else itself.
@@ -43,11 +44,8 @@ pub fn Draft.new(layout: [Node]) -> Draft {
   Draft { layout, entries, places, twins, last_walks: List<Size>.filled(layout.size, 0) }
 }
 
-// The home of what's outside every block.
-pub fn Draft.outermost(self) -> Size { @layout.size }
-
 pub fn Draft.goal(self) -> Size { @stand_in(@layout.size - 1) }
-pub fn Draft.home(self, at: Size) -> Size { @entries[at].home }
+pub fn Draft.home(self, at: Size) -> Home { @entries[at].home }
 pub fn Draft.place(self, at: Size) -> Place { @entries[at].place }
 pub fn Draft.stand_in(self, at: Size) -> Size { @entries[at].stand_in }
 pub fn Draft.is_shown(self, at: Size) -> Bool { @entries[at].uses > 0 }
@@ -81,28 +79,31 @@ pub fn Draft.sort(self, edit nodes: [Size]) {
   nodes.sort_with((a, b) => @places.is_before(@place(a), @place(b)))
 }
 
+// The node has to be in a block.
+pub fn Draft.block_around(self, at: Size) -> Size { block_of(@layout, @home(at)) }
+
 // The innermost comes first.
-pub fn Draft.blocks_around(self, at: Size) -> List<Size> {
-  var blocks = List<Size>(), block = @home(at)
-  while block != @outermost() {
-    blocks.push(block)
-    block = @home(block)
+pub fn Draft.blocks_around(self, node: Size) -> List<Size> {
+  var blocks = List<Size>(), at = node
+  while @home(at) != outermost {
+    at = @block_around(at)
+    blocks.push(at)
   }
 
   blocks
 }
 
 // Returns the node itself if this is its home, or else the block there that holds it, if any does.
-pub fn Draft.holder_in(self, home: Size, at: Size) -> Size? {
+pub fn Draft.holder_in(self, home: Home, at: Size) -> Size? {
   var holder = at
-  while @home(holder) < home { holder = @home(holder) }
+  while @home(holder).is_inside(home) { holder = @block_around(holder) }
   if @home(holder) == home { holder } else { none }
 }
 
 pub fn Draft.is_before(self, one: Size, other: Size) -> Bool {
   var a = one, b = other
   while @home(a) != @home(b) {
-    if @home(a) < @home(b) { a = @home(a) } else { b = @home(b) }
+    if @home(a).is_inside(@home(b)) { a = @block_around(a) } else { b = @block_around(b) }
   }
 
   @places.is_before(@place(a), @place(b))
@@ -116,8 +117,10 @@ pub fn Draft.can_repeat(self) -> Bool {
 // Returns the twins that began in the node's home, at any depth. No others can be there now.
 fn Draft.twins_nearby(self, at: Size) -> [Size] {
   twins = @twins_of(at)
-  end = @home(at)
-  start = if @layout.get(end)?.kind is some(:block(assumed)) { assumed[0] } else { 0 }
+  if @home(at) == outermost { return twins }
+
+  end = @block_around(at)
+  start = assumed_by(@layout, end)[0]
   twins[twins.partition_point(twin => twin < start)..twins.partition_point(twin => twin < end)]
 }
 
@@ -126,13 +129,16 @@ pub fn Draft.repeats_of(edit self, at: Size) -> List<Size> {
   if @twins_of(at).size <= 1 { return [] }
 
   // This remembers where each home led, since twins in nested blocks climb out the same way.
-  var holders = Map<Size, Size>()
+  var holders = Map<Home, Size>()
   twins = @twins_nearby(at).reversed()
   @effort.lookups += twins.size
   twins.filter(twin => {
     if not @is_shown(twin) { return false }
     var holder = twin
-    while @home(holder) < @home(at) { holder = holders.get(@home(holder)) else @home(holder) }
+    while @home(holder).is_inside(@home(at)) {
+      holder = holders.get(@home(holder)) else @block_around(holder)
+    }
+
     holders[@home(twin)] = holder
     @home(holder) == @home(at) and @is_before(at, holder)
   })
@@ -152,7 +158,7 @@ pub fn Draft.reaches(edit self, walk: Size, at: Size) -> Bool {
 
 // Lists the nodes that are shown. A block's contents come straight before its own node.
 pub fn Draft.reading_order(self) -> List<Size> {
-  var contents = Map<Size, List<Size>>()
+  var contents = Map<Home, List<Size>>()
   for at, node in @layout {
     if @is_shown(at) and node.kind is not :assumption {
       contents.get_or_insert(@home(at), []).push(at)
@@ -161,12 +167,12 @@ pub fn Draft.reading_order(self) -> List<Size> {
 
   for _, edit nodes in contents { @sort(edit nodes) }
 
-  var backward = List<Size>(), pending = copy contents[@outermost()]
+  var backward = List<Size>(), pending = copy contents[outermost]
   while pending.pop() is some(at) {
     backward.push(at)
     :block(assumed) = @layout[at].kind else continue
     pending.extend(assumed)
-    if contents.get(at) is some(nodes) { pending.extend(nodes) }
+    if contents.get(inside_of(@layout, at)) is some(nodes) { pending.extend(nodes) }
   }
 
   backward.reversed()

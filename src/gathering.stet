@@ -5,13 +5,14 @@
 // time. So a search can be left unfinished, and only taken as far as the next lemma.
 
 import ./draft { Draft }
+import ./home { Home }
 
 // By node, the blocks beside it that it has to stay below.
 pub type Waits = Map<Size, List<Size>>
 
 // These are the unfinished searches of each home, by the stretch that they take nodes from. Each
 // takes from the stretch that the one before it fills, and has to finish first.
-pub type Gatherer { searches: Map<Size, Map<Size, Search>> }
+pub type Gatherer { searches: Map<Home, Map<Size, Search>> }
 
 type Search { stretch: Size, walk: Size, pending: Deque<Size> = Deque() }
 
@@ -34,7 +35,7 @@ pub fn Gatherer.catch_up(edit self, edit draft: Draft, at: Size) {
 }
 
 // Finishes a home's searches, and returns the nodes that they moved.
-pub fn Gatherer.finish(edit self, edit draft: Draft, home: Size, waits: Waits) -> List<Size> {
+pub fn Gatherer.finish(edit self, edit draft: Draft, home: Home, waits: Waits) -> List<Size> {
   @search(edit draft, home, none, waits)
 }
 
@@ -50,7 +51,7 @@ pub fn Gatherer.may_take(self, draft: Draft, at: Size) -> Bool {
 fn Gatherer.search(
   edit self,
   edit draft: Draft,
-  home: Size,
+  home: Home,
   sought: Size?,
   waits: Waits,
 ) -> List<Size> {
@@ -68,7 +69,7 @@ fn Gatherer.search(
     }
 
     if not draft.reaches(searches.value_at(last).walk, at) { continue }
-    if draft.home(at) > home or layout[at].kind is :assumption { continue }
+    if home.is_inside(draft.home(at)) or layout[at].kind is :assumption { continue }
     if draft.home(at) == home and draft.place(at).stretch != stretch {
       if not searches.has(draft.place(at).stretch) { continue }
       draft.move(at, draft.place(at).in_stretch(stretch))

@@ -7,6 +7,7 @@
 
 import ./assumptions { left_open, open_assumptions }
 import ./budget { Budget, TooLarge }
+import ./home { Home, outermost }
 import ./node { Kind, Node, reordered }
 import ./sets { Assumptions, Sets }
 
@@ -30,7 +31,7 @@ pub fn lay_out(nodes: [Node], edit budget: Budget) -> List<Node> fails OpenAssum
     sets,
     open,
     statements: statements_of(nodes),
-    tasks: [:visit(Visit { node: goal, scope: outermost })],
+    tasks: [:visit(Visit { node: goal, needed_in: outermost })],
   }
 
   while placer.tasks.pop() is some(task) {
@@ -47,19 +48,17 @@ pub fn lay_out(nodes: [Node], edit budget: Budget) -> List<Node> fails OpenAssum
   reordered(placer.placed, reading_order(placer.scopes))
 }
 
-const outermost = 0
-
-// The inside of a block, or the whole argument, with the assumptions that it brings into force.
-type Scope { parent: Size, assumptions: Assumptions, items: List<Item> = [], is_open: Bool = true }
-type Item = placed(Size) | scope(Size)
+// What's in a home, with the assumptions that it brings into force.
+type Scope { parent: Home, assumptions: Assumptions, items: List<Item> = [], is_open: Bool = true }
+type Item = placed(Size) | block(Home)
 
 type Task = visit(Visit) | finish(Finish)
-type Visit { node: Size, scope: Size }
-type Finish { node: Size, home: Size, premise_scope: Size }
+type Visit { node: Size, needed_in: Home }
+type Finish { node: Size, home: Home, premises_in: Home }
 
 type Statement {
   fact: Size? = none,      // A node that gives it.
-  homes: List<Size> = [],  // The scopes where it became known, latest last.
+  homes: List<Home> = [],  // Where it became known, latest last.
 }
 
 fn statements_of(nodes: [Node]) -> List<Statement> {
@@ -81,43 +80,45 @@ type Placer {
   assumed_so_far: Set<Size> = Set(),
   scopes: List<Scope> = [Scope { parent: outermost, assumptions: Assumptions.empty() }],
   placed: List<Node> = [],                     // These refer to each other, and not to `nodes`.
-  placed_at: Map<(Size, Size), Size> = Map(),  // By node and home.
+  placed_at: Map<(Size, Home), Size> = Map(),  // By node and home.
   lookups: Int = 0,                            // Those that the budget hasn't been charged for yet.
 }
 
-fn Placer.home(edit self, node: Size, needed_in: Size) -> Size {
+fn Placer.scope(self, home: Home) -> edit Scope { @scopes[home.number] }
+
+fn Placer.home(edit self, node: Size, needed_in: Home) -> Home {
   open = @open[node]
   if open.is_empty() { return outermost }
   @innermost_with(open, needed_in) else panic("the goal leaves no assumption open")
 }
 
-// Searches outward for a scope that has any of these assumptions.
-fn Placer.innermost_with(edit self, assumptions: Assumptions, start: Size) -> Size? {
-  var scope = start
+// Searches outward for a home that has any of these assumptions.
+fn Placer.innermost_with(edit self, assumptions: Assumptions, start: Home) -> Home? {
+  var home = start
   loop {
-    made = @scopes[scope].assumptions
+    made = @scope(home).assumptions
     @lookups += max(1, min(@sets.size_of(made), @sets.size_of(assumptions)))
-    if @sets.overlap(made, assumptions) { return scope }
-    if scope == outermost { return none }
-    scope = @scopes[scope].parent
+    if @sets.overlap(made, assumptions) { return home }
+    if home == outermost { return none }
+    home = @scope(home).parent
   }
 }
 
-// Says whether a statement has been placed in this scope or one around it. Only its latest open
+// Says whether a statement has been placed in this home or one around it. Only its latest open
 // home can be, since an earlier one was out of reach from there, and stays so while that's open.
-fn Placer.is_known(edit self, statement: Size, needed_in: Size) -> Bool {
+fn Placer.is_known(edit self, statement: Size, needed_in: Home) -> Bool {
   edit homes = @statements[statement].homes
-  while homes.last() is some(home) and not @scopes[home].is_open { _ = homes.pop() }
+  while homes.last() is some(home) and not @scopes[home.number].is_open { _ = homes.pop() }
   latest = homes.last() else return false
 
-  var scope = needed_in
-  while scope > latest { scope = @scopes[scope].parent }
-  scope == latest
+  var around = needed_in
+  while around.is_inside(latest) { around = @scope(around).parent }
+  around == latest
 }
 
 // Plans to place a node after its premises, unless it's already in its home.
 fn Placer.visit(edit self, visit: Visit) {
-  home = @home(visit.node, visit.scope)
+  home = @home(visit.node, visit.needed_in)
   if @placed_at.has((visit.node, home)) { return }
 
   nodes = @nodes
@@ -131,15 +132,15 @@ fn Placer.visit(edit self, visit: Visit) {
     }
 
     if @statements[node.statement].fact is some(fact) {
-      @tasks.append([:visit(visit), :visit(Visit { node: fact, scope: outermost })])
+      @tasks.append([:visit(visit), :visit(Visit { node: fact, needed_in: outermost })])
       return
     }
   }
 
-  premise_scope = if node.kind is :block(assumed) { @open_scope(home, assumed) } else { home }
-  @tasks.push(:finish(Finish { node: visit.node, home, premise_scope }))
+  premises_in = if node.kind is :block(assumed) { @open_scope(home, assumed) } else { home }
+  @tasks.push(:finish(Finish { node: visit.node, home, premises_in }))
   for premise in reverse node.premises.sorted_by(at => reading_rank(nodes[at].kind)) {
-    @tasks.push(:visit(Visit { node: premise, scope: premise_scope }))
+    @tasks.push(:visit(Visit { node: premise, needed_in: premises_in }))
   }
 }
 
@@ -152,47 +153,47 @@ pub table reading_rank(kind: Kind) -> Int {
   :block(_)              => 2
 }
 
-fn Placer.open_scope(edit self, parent: Size, assumed: [Size]) -> Size {
-  scope = @scopes.size
+fn Placer.open_scope(edit self, parent: Home, assumed: [Size]) -> Home {
+  home = Home { number: @scopes.size }
   assumptions = @sets.of(assumed.filter(at => not @is_in_force(at, parent)))
   @scopes.push(Scope { parent, assumptions })
   @assumed_so_far.extend(assumed)
-  for at in assumed { @place(at, scope, @nodes[at]) }
-  scope
+  for at in assumed { @place(at, home, @nodes[at]) }
+  home
 }
 
-fn Placer.is_in_force(edit self, assumption: Size, scope: Size) -> Bool {
+fn Placer.is_in_force(edit self, assumption: Size, home: Home) -> Bool {
   // Most assumptions are only made once, and those need no search.
-  @assumed_so_far.has(assumption) and @innermost_with(@sets.of([assumption]), scope) is not none
+  @assumed_so_far.has(assumption) and @innermost_with(@sets.of([assumption]), home) is not none
 }
 
 // A block only joins its parent here, so that it follows all that was lifted out of it.
 fn Placer.finish(edit self, finish: Finish) {
-  scope = finish.premise_scope
+  inside = finish.premises_in
   var node = @nodes[finish.node]
-  node.premises = node.premises.map(at => @placed_at[(at, @home(at, scope))])
+  node.premises = node.premises.map(at => @placed_at[(at, @home(at, inside))])
   if node.kind is :block(assumed) {
-    node.kind = :block(assumed.map(at => @placed_at[(at, scope)]))
-    @scopes[scope].is_open = false
-    @scopes[finish.home].items.push(:scope(scope))
+    node.kind = :block(assumed.map(at => @placed_at[(at, inside)]))
+    @scope(inside).is_open = false
+    @scope(finish.home).items.push(:block(inside))
   }
 
   @place(finish.node, finish.home, node)
 }
 
-fn Placer.place(edit self, original: Size, home: Size, take node: Node) {
+fn Placer.place(edit self, original: Size, home: Home, take node: Node) {
   if not @is_known(node.statement, home) { @statements[node.statement].homes.push(home) }
   @placed_at[(original, home)] = @placed.size
-  @scopes[home].items.push(:placed(@placed.size))
+  @scope(home).items.push(:placed(@placed.size))
   @placed.push(node)
 }
 
 fn reading_order(scopes: [Scope]) -> List<Size> {
-  var order = List<Size>(), pending: List<Item> = [:scope(outermost)]
+  var order = List<Size>(), pending: List<Item> = [:block(outermost)]
   while pending.pop() is some(item) {
     match item {
       :placed(at) => order.push(at)
-      :scope(scope) => pending.append(scopes[scope].items.reversed())
+      :block(inside) => pending.append(scopes[inside.number].items.reversed())
     }
   }
 

@@ -1,6 +1,7 @@
 // Replaces each node that says what the reader already knows with the node that said it first.
 
 import ./budget { Budget, TooLarge }
+import ./home { Home, inner_of, outermost }
 import ./layout { OpenAssumption, lay_out }
 import ./node { Node, block_openers }
 
@@ -40,11 +41,9 @@ fn merge_repeats(layout: [Node]) -> List<Node>? {
   merger.kept
 }
 
-const outermost = 0
-
-// The inside of a block, or the whole argument. An inner scope comes after those around it.
+// What's known about a home.
 type Scope {
-  parent: Size,
+  parent: Home,
   is_open: Bool = true,
   last_user: Size = 0,  // The latest node in `kept` that has a premise whose home is here.
 }
@@ -52,27 +51,29 @@ type Scope {
 type Merger {
   positions: List<Size>,  // Where each node of the layout is in `kept`.
   kept: List<Node> = [],
-  homes: List<Size> = [],  // Each kept node is known until this scope closes.
+  homes: List<Home> = [],  // Each kept node is known until its home closes.
   scopes: List<Scope> = [Scope { parent: outermost }],
-  innermost: Size = outermost,
+  innermost: Home = outermost,
   said_by: Map<Size, Size> = Map(),  // By statement.
 }
 
+fn Merger.scope(self, home: Home) -> edit Scope { @scopes[home.number] }
+
 fn Merger.open_scope(edit self) {
   @scopes.push(Scope { parent: @innermost })
-  @innermost = @scopes.size - 1
+  @innermost = Home { number: @scopes.size - 1 }
 }
 
 fn Merger.close_scope(edit self) {
-  @scopes[@innermost].is_open = false
-  @innermost = @scopes[@innermost].parent
+  @scope(@innermost).is_open = false
+  @innermost = @scope(@innermost).parent
 }
 
 fn Merger.add(edit self, at: Size, original: Node) {
   node = original.moved(@positions)
   if node.kind is :block(_) { @close_scope() }
   edit first = @said_by.get_or_insert(node.statement, @kept.size)
-  if first < @kept.size and not @scopes[@homes[first]].is_open { first = @kept.size }
+  if first < @kept.size and not @scopes[@homes[first].number].is_open { first = @kept.size }
 
   // A block needs its own assumptions, even ones that are already known.
   if first == @kept.size or node.kind is :assumption {
@@ -84,25 +85,27 @@ fn Merger.add(edit self, at: Size, original: Node) {
 }
 
 fn Merger.keep(edit self, take node: Node) {
-  for premise in node.premises { @scopes[@homes[premise]].last_user = @kept.size }
+  for premise in node.premises { @scope(@homes[premise]).last_user = @kept.size }
   @homes.push(@home(node))
   @kept.push(node)
 }
 
 // This goes by what the node uses now, and not by where it was laid out. Otherwise each step that a
 // merge frees from its block would take another round to be known in the next.
-fn Merger.home(self, node: Node) -> Size {
+fn Merger.home(self, node: Node) -> Home {
   match node.kind {
     :repeat => panic("a repeat is already known, so it isn't kept")
     :assumption => @innermost
-    :fact | :inference | :routine => node.premises.map(at => @homes[at]).max() else outermost
+    :fact | :inference | :routine => {
+      var home = outermost
+      for premise in node.premises { home = inner_of(home, @homes[premise]) }
+      home
+    }
     :block(assumed) => {
-      var scope = @innermost
-      while scope != outermost and @scopes[scope].last_user < assumed[0] {
-        scope = @scopes[scope].parent
-      }
+      var home = @innermost
+      while home != outermost and @scope(home).last_user < assumed[0] { home = @scope(home).parent }
 
-      scope
+      home
     }
   }
 }

@@ -63,37 +63,6 @@ pub fn block_openers(layout: [Node]) -> List<Bool> {
   opens_block
 }
 
-// Returns each node's home, which is the block that it's directly inside. For a node outside every
-// block, it's the layout's size.
-pub fn homes_of(layout: [Node]) -> List<Size> {
-  opens_block = block_openers(layout)
-  var homes = List<Size>.filled(layout.size, 0), home: Size = layout.size
-  for at, node in reverse layout {
-    homes[at] = home
-    if node.kind is :block(_) { home = at }
-    if opens_block[at] { home = homes[home] }
-  }
-
-  homes
-}
-
-// Returns the statements of a block's assumptions.
-pub fn supposed_by(layout: [Node], block: Size) -> List<Size> {
-  :block(assumed) = layout[block].kind else panic("a home is a block")
-  assumed.map(at => layout[at].statement)
-}
-
-// Returns the statements of the assumptions that are in force at a node.
-pub fn supposed_around(layout: [Node], homes: [Size], at: Size) -> Set<Size> {
-  var supposed = Set<Size>(), home = homes[at]
-  while home != layout.size {
-    supposed.extend(supposed_by(layout, home))
-    home = homes[home]
-  }
-
-  supposed
-}
-
 // No node is listed twice, and each comes after its premises.
 pub spec fn is_valid_order(nodes: [Node], order: [Size]) -> Bool {
   every position, at in order {

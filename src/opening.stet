@@ -9,6 +9,7 @@ import ./advancing { Advancer, Move }
 import ./budget { Budget, TooLarge }
 import ./draft { Draft, Effort }
 import ./gathering { Waits }
+import ./home { Home }
 import ./lemmas { Lemma }
 import ./node { Node }
 import ./postponing { postponed_order }
@@ -46,7 +47,7 @@ fn Opener.replayed(self, lemmas: [Lemma], at_risk: [Lemma]) -> Opened? fails Too
 }
 
 // Returns the home and statement of each node that's shown.
-fn said_in(draft: Draft) -> Set<(Size, Size)> {
+fn said_in(draft: Draft) -> Set<(Home, Size)> {
   Set.of(draft.reading_order().map(at => (draft.home(at), draft.layout[at].statement)))
 }
 

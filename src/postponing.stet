@@ -1,6 +1,7 @@
 // Keeps a waiting lemma's facts and steps with it, rather than above the block that it waits for.
 
 import ./draft { Draft }
+import ./home { Home }
 import ./node { Node }
 
 // Returns the draft's reading order, with each fact or unnamed step moved below the awaited blocks
@@ -9,7 +10,7 @@ pub fn postponed_order(draft: Draft, awaited: Set<Size>, named: Set<Size>) -> Li
   var order = draft.reading_order()
   if awaited.is_empty() { return order }
 
-  var stops = Map<Size, List<Size>>()  // By home, the positions of its awaited blocks.
+  var stops = Map<Home, List<Size>>()  // The positions of the awaited blocks.
   for position, at in order {
     if awaited.has(at) { stops.get_or_insert(draft.home(at), []).push(position) }
   }

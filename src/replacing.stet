@@ -4,15 +4,16 @@
 // what the merge changes: the reasons that it drops, and the steps that it frees from their blocks.
 
 import ./draft { Draft, Entry }
+import ./home { Home, assumed_by, homes_of, inner_of, outermost, supposed_around }
 import ./lemmas { Lemma }
-import ./node { Node, homes_of, supposed_around, supposed_by }
+import ./node { Node }
 
 // The node `again` derives what `first` has made known.
 pub data Repeat { first: Size, again: Size }
 
 pub type Replacer {
   users: List<List<Size>>,
-  first_homes: List<Size>,
+  first_homes: List<Home>,
   named: Set<Size>,
   guarded: Map<Size, Set<Size>> = Map(),  // The named nodes that mustn't be lost, by statement.
 
@@ -77,7 +78,7 @@ pub fn Replacer.shown_for(self, draft: Draft, lemma: Size) -> Size? {
   allowed = supposed_around(draft.layout, @first_homes, lemma)
   draft.twins_of(lemma).first_where(twin => {
     draft.is_shown(twin) and draft.blocks_around(twin).all(block => {
-      supposed_by(draft.layout, block).all(statement => allowed.has(statement))
+      assumed_by(draft.layout, block).all(at => allowed.has(draft.layout[at].statement))
     })
   })
 }
@@ -157,11 +158,9 @@ fn Replacer.doubt_users(self, edit draft: Draft, edit aftermath: Aftermath, node
     draft.effort.lookups += @users[merged].size
     for user in @users[merged] {
       var at = user
-      while draft.is_shown(at)
-          and draft.home(at) != draft.outermost()
-          and aftermath.is_doubted.add(at) {
+      while draft.is_shown(at) and draft.home(at) != outermost and aftermath.is_doubted.add(at) {
         aftermath.doubted.push(at, (a, b) => a < b)
-        at = draft.home(at)
+        at = draft.block_around(at)
       }
     }
   }
@@ -187,17 +186,21 @@ fn Replacer.free(self, edit draft: Draft, edit aftermath: Aftermath) -> List<Siz
 }
 
 // Returns the innermost home among a step's premises, or among all that a block uses from outside.
-fn needed_home(edit draft: Draft, node: Size) -> Size {
+fn needed_home(edit draft: Draft, node: Size) -> Home {
   layout = draft.layout
   walk = draft.start_walk()
   present = draft.home(node)
-  var home = draft.outermost(), pending: List<Size> = [node]
+  var home = outermost, pending: List<Size> = [node]
   while pending.pop() is some(user) {
     for premise in layout[user].premises {
       at = draft.stand_in(premise)
       if draft.home(at) == present { return present }
       if not draft.reaches(walk, at) { continue }
-      if draft.home(at) < present { pending.push(at) } else { home = min(home, draft.home(at)) }
+      if draft.home(at).is_inside(present) {
+        pending.push(at)
+      } else {
+        home = inner_of(home, draft.home(at))
+      }
     }
   }
 
