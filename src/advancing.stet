@@ -111,7 +111,7 @@ fn Advancer.fix(
         home = draft.home(at)
         order.push(at)
         if not draft.place(at).is_fixed() {
-          draft.move(at, draft.places.cut(filling.get(home) else draft.place(at).stretch))
+          draft.fix(at, filling.get(home) else draft.place(at).stretch)
           @fixed.get_or_insert(home, Set()).put(at)
         } else if within is none {
           filling[home] = Place.end().stretch

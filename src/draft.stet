@@ -3,6 +3,7 @@
 // Nodes go by their positions in the layout that it began as. A node's home only ever moves
 // outward, so that layout's numbering of homes stays right.
 
+import ./budget { Budget, TooLarge }
 import ./home { Home, assumed_by, block_of, homes_of, inside_of, outermost }
 import ./node { Node }
 import ./places { Place, Places }
@@ -16,32 +17,41 @@ pub data Entry {
 }
 
 // A change is about as much work as laying out a premise, and a lookup is much less.
-pub data Effort { changes: Int = 0, lookups: Int = 0 }
+type Effort { changes: Int = 0, lookups: Int = 0 }
 
 pub type Draft {
   pub readonly layout: [Node],
   pub readonly entries: List<Entry>,
-  pub places: Places,
-  pub effort: Effort = Effort {},
+  places: Places,
+  effort: Effort = Effort {},         // What the current move hasn't been charged for yet.
+  users: List<List<Size>>,            // By node, those that began with it as a premise.
   twins: List<List<Size>>,            // By statement, the conclusions and blocks that have it.
   history: List<(Size, Entry)> = [],  // What each change since the last commit replaced.
   last_walks: List<Size>,             // By node.
   walk_count: Size = 0,
 }
 
+// A state that the draft can go back to, until it's next committed.
+pub type Checkpoint { change_count: Size, first_cut: Size }
+
 pub fn Draft.new(layout: [Node]) -> Draft {
   var entries = List<Entry>(), places = Places(), twins = List<List<Size>>()
+  var users = List<List<Size>>.filled(layout.size, [])
   for at, home in homes_of(layout) {
     node = layout[at]
     place = places.just_before(Place.end())
     entries.push(Entry { home, place, uses: 0, stand_in: at, next_merged: at })
-    for premise in node.premises { entries[premise].uses += 1 }
+    for premise in node.premises {
+      entries[premise].uses += 1
+      users[premise].push(at)
+    }
+
     twins.grow_to(node.statement + 1, [])
     if node.kind is not :fact | :assumption { twins[node.statement].push(at) }
   }
 
   entries[layout.size - 1].uses = 1
-  Draft { layout, entries, places, twins, last_walks: List<Size>.filled(layout.size, 0) }
+  Draft { layout, entries, places, users, twins, last_walks: List<Size>.filled(layout.size, 0) }
 }
 
 pub fn Draft.goal(self) -> Size { @stand_in(@layout.size - 1) }
@@ -51,27 +61,96 @@ pub fn Draft.stand_in(self, at: Size) -> Size { @entries[at].stand_in }
 pub fn Draft.is_shown(self, at: Size) -> Bool { @entries[at].uses > 0 }
 pub fn Draft.twins_of(self, at: Size) -> [Size] { @twins[@layout[at].statement] }
 
-pub fn Draft.move(edit self, at: Size, place: Place) { @set(at, Entry { ..@entries[at], place }) }
+// Fixes the node's place, ahead of all that stretch's loose nodes.
+pub fn Draft.fix(edit self, at: Size, stretch: Size) { @move(at, @places.cut(stretch)) }
 
-pub fn Draft.set(edit self, at: Size, entry: Entry) {
+// The node stays loose.
+pub fn Draft.move_to_stretch(edit self, at: Size, stretch: Size) {
+  @move(at, @place(at).in_stretch(stretch))
+}
+
+// Moves the node out to a home that's around it, just before the block that it leaves there.
+pub fn Draft.move_out(edit self, at: Size, home: Home) {
+  block = @holder_in(home, at) else panic("the home is around the node")
+  @set(at, Entry { ..@entries[at], home, place: @places.just_before(@place(block)) })
+}
+
+// Has `first` stand in for `again`, and for all that this had replaced.
+pub fn Draft.replace(edit self, again: Size, first: Size) {
+  for at in @ring_of(again) { @set(at, Entry { ..@entries[at], stand_in: first }) }
+
+  // Swapping their links joins the two rings.
+  kept = @entries[first]
+  gone = @entries[again]
+  @set(first, Entry { ..kept, uses: kept.uses + gone.uses, next_merged: gone.next_merged })
+  @set(again, Entry { ..gone, uses: 0, next_merged: kept.next_merged })
+}
+
+// Takes away one of the node's uses, and so drops it if that was the last.
+pub fn Draft.release(edit self, at: Size) {
+  @set(at, Entry { ..@entries[at], uses: @entries[at].uses - 1 })
+}
+
+fn Draft.move(edit self, at: Size, place: Place) { @set(at, Entry { ..@entries[at], place }) }
+
+fn Draft.set(edit self, at: Size, entry: Entry) {
   @effort.changes += 1
   @history.push((at, replace(edit @entries[at], entry)))
 }
 
-pub fn Draft.checkpoint(self) -> Size { @history.size }
+pub fn Draft.checkpoint(self) -> Checkpoint {
+  Checkpoint { change_count: @history.size, first_cut: @places.next_cut() }
+}
 
-pub fn Draft.undo_to(edit self, checkpoint: Size) {
-  for (at, entry) in reverse @history.split_off(checkpoint) { @entries[at] = entry }
+pub fn Draft.undo_to(edit self, checkpoint: Checkpoint) {
+  for (at, entry) in reverse @history.split_off(checkpoint.change_count) { @entries[at] = entry }
+  @places.forget_from(checkpoint.first_cut)
 }
 
 pub fn Draft.commit(edit self) { @history.clear() }
 
-// Takes back the uncommitted cuts from `first_cut` on. Their nodes keep their order, but are loose.
-pub fn Draft.loosen(edit self, first_cut: Size) {
+// Commits, but the nodes that have been fixed since the checkpoint are loose again, in that order.
+pub fn Draft.commit_loosely(edit self, checkpoint: Checkpoint) {
   changed = Set.of(@history.map(change => change.0)).into_list()
-  var nodes = changed.filter(at => @place(at).stretch >= first_cut)
+  var nodes = changed.filter(at => @place(at).stretch >= checkpoint.first_cut)
   @sort(edit nodes)
-  for at in reverse nodes { @move(at, @places.loosened(@place(at), first_cut)) }
+  for at in reverse nodes {
+    @move(at, @places.loosened(@place(at), checkpoint.first_cut))
+  }
+
+  @commit()
+}
+
+// Returns a checkpoint for a move, which won't be charged for any earlier work.
+pub fn Draft.start_move(edit self) -> Checkpoint {
+  @effort = Effort {}
+  @checkpoint()
+}
+
+// Pays for the move's work so far, including any that has been undone.
+pub fn Draft.charge(edit self, edit budget: Budget) fails TooLarge {
+  effort = replace(edit @effort, Effort {})
+  budget.spend_work(effort.changes)
+  budget.spend_lookups(effort.lookups)
+}
+
+// Returns the users of a node and of all that it has replaced, even those that have been dropped.
+pub fn Draft.users_of(edit self, node: Size) -> List<Size> {
+  var users = List<Size>()
+  for at in @ring_of(node) { users.extend(@users[at]) }
+  @effort.lookups += users.size
+  users
+}
+
+// Returns a node, and all that it has replaced.
+fn Draft.ring_of(self, at: Size) -> List<Size> {
+  var ring: List<Size> = [at], next = @entries[at].next_merged
+  while next != at {
+    ring.push(next)
+    next = @entries[next].next_merged
+  }
+
+  ring
 }
 
 // Puts the nodes of each home in reading order.

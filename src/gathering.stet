@@ -22,7 +22,7 @@ pub fn Gatherer.new() -> Gatherer { Gatherer { searches: Map() } }
 pub fn Gatherer.bring_forward(edit self, edit draft: Draft, block: Size) {
   @catch_up(edit draft, block)
   from = draft.place(block).stretch
-  draft.move(block, draft.places.cut(from))
+  draft.fix(block, from)
 
   var search = Search { stretch: draft.place(block).stretch, walk: draft.start_walk() }
   search.pending.push_back(block)
@@ -72,7 +72,7 @@ fn Gatherer.search(
     if home.is_inside(draft.home(at)) or layout[at].kind is :assumption { continue }
     if draft.home(at) == home and draft.place(at).stretch != stretch {
       if not searches.has(draft.place(at).stretch) { continue }
-      draft.move(at, draft.place(at).in_stretch(stretch))
+      draft.move_to_stretch(at, stretch)
       moved.push(at)
     }
 

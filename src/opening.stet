@@ -7,7 +7,7 @@
 
 import ./advancing { Advancer, Move }
 import ./budget { Budget, TooLarge }
-import ./draft { Draft, Effort }
+import ./draft { Draft }
 import ./gathering { Waits }
 import ./home { Home }
 import ./lemmas { Lemma }
@@ -126,11 +126,8 @@ fn Opener.attempt_lemma(edit self, lemma: Lemma) -> Outcome fails TooLarge | Stu
 fn Opener.attempt(edit self, move: Move) -> Outcome fails TooLarge | StuckRivals {
   // A wait stands once it's settled, or else later lemmas could decide it.
   var waits: Waits = if move is :rest { @standing_waits() } else { Map() }
-  checkpoint = @draft.checkpoint()
-  first_cut = @draft.places.next_cut()
   loop {
-    // Only a move that brings out a repeat is charged to the budget.
-    @draft.effort = Effort {}
+    start = @draft.start_move()
     passed = @repeats_passed(@advancer.make(edit @draft, move, waits))
     if passed.is_empty() {
       @draft.commit()
@@ -140,14 +137,12 @@ fn Opener.attempt(edit self, move: Move) -> Outcome fails TooLarge | StuckRivals
 
     failed = @merge_some(passed.keys())
     if failed.is_empty() {
-      @draft.loosen(first_cut)
-      @draft.commit()
+      @draft.commit_loosely(start)
       return :merged
     }
 
     if failed.any(repeat => passed[repeat] == repeat.again) { fail StuckRivals {} }
-    @draft.undo_to(checkpoint)
-    @draft.places.forget_from(first_cut)
+    @draft.undo_to(start)
     for repeat in failed { waits.get_or_insert(repeat.first, []).push(passed[repeat]) }
   }
 }
@@ -200,8 +195,8 @@ fn Opener.merge_some(edit self, take repeats: List<Repeat>) -> List<Repeat> fail
 
 fn Opener.try_merge(edit self, repeats: [Repeat]) -> Bool fails TooLarge {
   is_merged = @replacer.try_merge(edit @draft, repeats)
-  effort = replace(edit @draft.effort, Effort {})
-  @budget.spend_work(effort.changes)
-  @budget.spend_lookups(effort.lookups)
+
+  // Only a move that brings out a repeat is charged to the budget.
+  @draft.charge(edit @budget)
   is_merged
 }

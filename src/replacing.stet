@@ -3,7 +3,7 @@
 // merging.stet merges a whole layout, which is too slow to try for each lemma. This only looks at
 // what the merge changes: the reasons that it drops, and the steps that it frees from their blocks.
 
-import ./draft { Draft, Entry }
+import ./draft { Draft }
 import ./home { Home, assumed_by, homes_of, inner_of, outermost, supposed_around }
 import ./lemmas { Lemma }
 import ./node { Node }
@@ -12,7 +12,6 @@ import ./node { Node }
 pub data Repeat { first: Size, again: Size }
 
 pub type Replacer {
-  users: List<List<Size>>,
   first_homes: List<Home>,
   named: Set<Size>,
   guarded: Map<Size, Set<Size>> = Map(),  // The named nodes that mustn't be lost, by statement.
@@ -24,13 +23,8 @@ pub type Replacer {
 }
 
 pub fn Replacer.new(layout: [Node], lemmas: [Lemma], leaves_rivals: Bool = false) -> Replacer {
-  var users = List<List<Size>>.filled(layout.size, [])
-  for at, node in layout {
-    for premise in node.premises { users[premise].push(at) }
-  }
-
   named = Set.of(lemmas.flat_map(lemma => lemma.nodes))
-  Replacer { users, first_homes: homes_of(layout), named, leaves_rivals }
+  Replacer { first_homes: homes_of(layout), named, leaves_rivals }
 }
 
 // From now on, no merge loses this lemma. It mustn't be lost already.
@@ -52,7 +46,7 @@ pub fn Replacer.try_merge(edit self, edit draft: Draft, repeats: [Repeat]) -> Bo
   checkpoint = draft.checkpoint()
   var aftermath = Aftermath {}
   for repeat in repeats {
-    @merge(edit draft, edit aftermath, repeat)
+    merge(edit draft, edit aftermath, repeat)
     @drop_reasons(edit draft, edit aftermath)
   }
 
@@ -85,7 +79,7 @@ pub fn Replacer.shown_for(self, draft: Draft, lemma: Size) -> Size? {
 
 // A merge can free a step from its block, and so bring out another repeat.
 fn Replacer.merge_freed(edit self, edit draft: Draft, edit aftermath: Aftermath) {
-  for first in @free(edit draft, edit aftermath) {
+  for first in free(edit draft, edit aftermath) {
     if not draft.is_shown(first) { continue }
     for again in draft.repeats_of(first) {
       if @is_rival(draft, again, first) {
@@ -93,7 +87,7 @@ fn Replacer.merge_freed(edit self, edit draft: Draft, edit aftermath: Aftermath)
         if @leaves_rivals { continue }
       }
 
-      @merge(edit draft, edit aftermath, Repeat { first, again })
+      merge(edit draft, edit aftermath, Repeat { first, again })
     }
   }
 }
@@ -104,7 +98,7 @@ fn Replacer.is_rival(self, draft: Draft, twin: Size, freed: Size) -> Bool {
   home == draft.home(freed) and (@named.has(twin) or home == @first_homes[twin])
 }
 
-fn Replacer.merge(self, edit draft: Draft, edit aftermath: Aftermath, repeat: Repeat) {
+fn merge(edit draft: Draft, edit aftermath: Aftermath, repeat: Repeat) {
   Repeat { first, again } = repeat
 
   // Since the repeat was found, another merge may have dropped or freed either node.
@@ -114,28 +108,9 @@ fn Replacer.merge(self, edit draft: Draft, edit aftermath: Aftermath, repeat: Re
     and draft.is_before(first, holder)
   if not is_still_repeat { return }
 
-  @doubt_users(edit draft, edit aftermath, again)
-  for at in ring_of(draft, again) {
-    draft.set(at, Entry { ..draft.entries[at], stand_in: first })
-  }
-
-  // Swapping their links joins the two rings.
-  kept = draft.entries[first]
-  gone = draft.entries[again]
-  draft.set(first, Entry { ..kept, uses: kept.uses + gone.uses, next_merged: gone.next_merged })
-  draft.set(again, Entry { ..gone, uses: 0, next_merged: kept.next_merged })
+  doubt_users(edit draft, edit aftermath, again)
+  draft.replace(again, first)
   aftermath.released.extend(draft.layout[again].premises)
-}
-
-// Returns a node, and all that it has replaced.
-fn ring_of(draft: Draft, at: Size) -> List<Size> {
-  var ring: List<Size> = [at], next = draft.entries[at].next_merged
-  while next != at {
-    ring.push(next)
-    next = draft.entries[next].next_merged
-  }
-
-  ring
 }
 
 // Drops all that only the replaced nodes needed.
@@ -143,7 +118,7 @@ fn Replacer.drop_reasons(self, edit draft: Draft, edit aftermath: Aftermath) {
   layout = draft.layout
   while aftermath.released.pop() is some(premise) {
     at = draft.stand_in(premise)
-    draft.set(at, Entry { ..draft.entries[at], uses: draft.entries[at].uses - 1 })
+    draft.release(at)
     if draft.is_shown(at) { continue }
 
     aftermath.released.extend(layout[at].premises)
@@ -153,21 +128,18 @@ fn Replacer.drop_reasons(self, edit draft: Draft, edit aftermath: Aftermath) {
 }
 
 // A block depends on what its contents use, so the blocks around each user are in doubt too.
-fn Replacer.doubt_users(self, edit draft: Draft, edit aftermath: Aftermath, node: Size) {
-  for merged in ring_of(draft, node) {
-    draft.effort.lookups += @users[merged].size
-    for user in @users[merged] {
-      var at = user
-      while draft.is_shown(at) and draft.home(at) != outermost and aftermath.is_doubted.add(at) {
-        aftermath.doubted.push(at, (a, b) => a < b)
-        at = draft.block_around(at)
-      }
+fn doubt_users(edit draft: Draft, edit aftermath: Aftermath, node: Size) {
+  for user in draft.users_of(node) {
+    var at = user
+    while draft.is_shown(at) and draft.home(at) != outermost and aftermath.is_doubted.add(at) {
+      aftermath.doubted.push(at, (a, b) => a < b)
+      at = draft.block_around(at)
     }
   }
 }
 
 // Moves each node that no longer belongs in its block to just before it, and returns those nodes.
-fn Replacer.free(self, edit draft: Draft, edit aftermath: Aftermath) -> List<Size> {
+fn free(edit draft: Draft, edit aftermath: Aftermath) -> List<Size> {
   var freed = List<Size>()
   while aftermath.doubted.pop((a, b) => a < b) is some(at) {
     _ = aftermath.is_doubted.swap_remove(at)
@@ -175,11 +147,9 @@ fn Replacer.free(self, edit draft: Draft, edit aftermath: Aftermath) -> List<Siz
     home = needed_home(edit draft, at)
     if home == draft.home(at) { continue }
 
-    block = draft.holder_in(home, at) else panic("a premise's home is around its user")
-    place = draft.places.just_before(draft.place(block))
-    draft.set(at, Entry { ..draft.entries[at], home, place })
+    draft.move_out(at, home)
     freed.push(at)
-    @doubt_users(edit draft, edit aftermath, at)
+    doubt_users(edit draft, edit aftermath, at)
   }
 
   freed

@@ -10,7 +10,7 @@ fn merged(sketch: Str, ids: List<Text> = []) -> Text? {
   lemmas = find_lemmas(derivation, ids, layout)
   var draft = Draft(layout), replacer = Replacer(layout, lemmas)
   for lemma in lemmas { replacer.guard(layout, lemma) }
-  draft.move(first, draft.places.cut(draft.place(first).stretch))
+  draft.fix(first, draft.place(first).stretch)
 
   before = copy draft.entries
   repeats = draft.repeats_of(first).map(again => Repeat { first, again })
