@@ -43,27 +43,83 @@ pub fn Advancer.moves_for(edit self, edit draft: Draft, nodes: [Size]) -> List<M
 // Fixes the places that the move decides, and returns the nodes that may now have repeats.
 pub fn Advancer.make(edit self, edit draft: Draft, move: Move, waits: Waits) -> List<Size> {
   match move {
-    :lemma(lead) => {
-      if lead.blocks.is_empty() and draft.place(lead.node).is_fixed() { return [] }
+    :lemma(lead) => @advance(edit draft, lead, waits)
+    :rest => @fix_rest(edit draft, waits)
+  }
+}
 
-      last = lead.blocks.last() else lead.node
-      @gatherer.catch_up(edit draft, last)
-      var moved = @fix(edit draft, [lead.node], last, waits)
-      for block in lead.blocks {
-        @gatherer.bring_forward(edit draft, block)
-        @fixed.get_or_insert(draft.home(block), Set()).put(block)
-        if @can_repeat {
-          moved += @gatherer.finish(edit draft, draft.home(block), waits) + [block]
-        }
-      }
+fn Advancer.advance(edit self, edit draft: Draft, lead: Lead, waits: Waits) -> List<Size> {
+  if lead.blocks.is_empty() and draft.place(lead.node).is_fixed() { return [] }
 
-      moved
-    }
-    :rest => {
-      @gatherer.finish_all(edit draft)
-      @fix(edit draft, @fixed_in(draft, outermost) + [draft.goal()], none, waits)
+  var moved = @fix_lemma(edit draft, lead, waits)
+  for block in lead.blocks {
+    @gatherer.bring_forward(edit draft, block)
+    @fixed.get_or_insert(draft.home(block), Set()).put(block)
+    if @can_repeat {
+      moved += @gatherer.finish(edit draft, draft.home(block), waits) + [block]
     }
   }
+
+  moved
+}
+
+// Fixes the lemma after what it needs, and returns them all. Whatever is sure to come before the
+// last of its blocks is left alone.
+fn Advancer.fix_lemma(edit self, edit draft: Draft, lead: Lead, waits: Waits) -> List<Size> {
+  last = lead.blocks.last() else lead.node
+  @gatherer.catch_up(edit draft, last)
+  last_stretch = draft.place(last).stretch
+
+  var order = List<Size>(), walk = Walk(edit draft, [lead.node])
+  while walk.next(edit draft) is some(task) {
+    match task {
+      :visit(at) => {
+        if not @is_sure_to_precede(draft, at, last) { walk.enter(at, @needs_of(draft, at, waits)) }
+      }
+      :finish(at) => {
+        order.push(at)
+        if draft.place(at).is_fixed() { continue }
+        is_beside = draft.home(at) == draft.home(last)
+        @fix(edit draft, at, if is_beside { last_stretch } else { draft.place(at).stretch })
+      }
+    }
+  }
+
+  order
+}
+
+// Goes through every fixed node in order, and then the goal, and returns all that it reaches. A
+// loose node joins the first that needs it. That's where it was, unless a merge has left it above a
+// block that no longer does.
+fn Advancer.fix_rest(edit self, edit draft: Draft, waits: Waits) -> List<Size> {
+  @gatherer.finish_all(edit draft)
+  starts = @fixed_in(draft, outermost) + [draft.goal()]
+
+  var filling = Map<Home, Size>()  // The stretch that nodes join, if not their own.
+  var order = List<Size>(), walk = Walk(edit draft, starts)
+  while walk.next(edit draft) is some(task) {
+    match task {
+      :visit(at) => {
+        if draft.place(at).is_fixed() { filling[draft.home(at)] = draft.place(at).stretch }
+        walk.enter(at, @needs_of(draft, at, waits))
+      }
+      :finish(at) => {
+        order.push(at)
+        if draft.place(at).is_fixed() {
+          filling[draft.home(at)] = Place.end().stretch
+        } else {
+          @fix(edit draft, at, filling.get(draft.home(at)) else draft.place(at).stretch)
+        }
+      }
+    }
+  }
+
+  order
+}
+
+fn Advancer.fix(edit self, edit draft: Draft, at: Size, stretch: Size) {
+  draft.fix(at, stretch)
+  @fixed.get_or_insert(draft.home(at), Set()).put(at)
 }
 
 fn Advancer.fixed_in(self, draft: Draft, home: Home) -> List<Size> {
@@ -72,55 +128,6 @@ fn Advancer.fixed_in(self, draft: Draft, home: Home) -> List<Size> {
   nodes.retain(at => draft.is_shown(at) and draft.home(at) == home and draft.place(at).is_fixed())
   draft.sort(edit nodes)
   nodes
-}
-
-type Task = visit(Size) | finish(Size)
-
-// Fixes these nodes in turn, each after what it needs, and returns them all. If they're `within`
-// one node, whatever is sure to come before that is left alone.
-//
-// Otherwise this goes through every fixed node in order, and a loose node joins the first that
-// needs it. That's where it was, unless a merge has left it above a block that no longer does.
-fn Advancer.fix(
-  edit self,
-  edit draft: Draft,
-  nodes: [Size],
-  within: Size?,
-  waits: Waits,
-) -> List<Size> {
-  var filling = Map<Home, Size>()  // The stretch that nodes join, if not their own.
-  if within is some(last) { filling[draft.home(last)] = draft.place(last).stretch }
-
-  var order = List<Size>(), tasks = nodes.reversed().map(at => Task.visit(at))
-  walk = draft.start_walk()
-  while tasks.pop() is some(task) {
-    match task {
-      :visit(at) => {
-        if not draft.reaches(walk, at) or draft.layout[at].kind is :assumption { continue }
-        if within is some(last) {
-          if @is_sure_to_precede(draft, at, last) { continue }
-        } else if draft.place(at).is_fixed() {
-          filling[draft.home(at)] = draft.place(at).stretch
-        }
-
-        // The tasks are a stack, so they go on backward.
-        tasks.push(:finish(at))
-        for need in reverse @needs_of(draft, at, waits) { tasks.push(:visit(need)) }
-      }
-      :finish(at) => {
-        home = draft.home(at)
-        order.push(at)
-        if not draft.place(at).is_fixed() {
-          draft.fix(at, filling.get(home) else draft.place(at).stretch)
-          @fixed.get_or_insert(home, Set()).put(at)
-        } else if within is none {
-          filling[home] = Place.end().stretch
-        }
-      }
-    }
-  }
-
-  order
 }
 
 // Says whether a node that `user` needs is in an outer home or an earlier stretch.
@@ -140,4 +147,26 @@ fn Advancer.needs_of(self, draft: Draft, at: Size, waits: Waits) -> List<Size> {
   }
 
   if layout[at].kind is :block(_) { @fixed_in(draft, inside_of(layout, at)) + needs } else { needs }
+}
+
+// Visits nodes depth first, each just once. It skips assumptions, which never move.
+type Walk { number: Size, tasks: List<Task> }
+type Task = visit(Size) | finish(Size)
+
+fn Walk.new(edit draft: Draft, starts: [Size]) -> Walk {
+  Walk { number: draft.start_walk(), tasks: starts.reversed().map(at => Task.visit(at)) }
+}
+
+fn Walk.next(edit self, edit draft: Draft) -> Task? {
+  loop {
+    task = try @tasks.pop()
+    :visit(at) = task else return task
+    if draft.reaches(@number, at) and draft.layout[at].kind is not :assumption { return task }
+  }
+}
+
+// Plans to visit a node's needs in order, and then to finish it.
+fn Walk.enter(edit self, at: Size, needs: [Size]) {
+  @tasks.push(:finish(at))
+  for need in reverse needs { @tasks.push(:visit(need)) }
 }
