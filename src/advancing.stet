@@ -2,10 +2,11 @@
 // premises.
 
 import ./draft { Draft }
-import ./gathering { Gatherer, Waits }
+import ./gathering { Gatherer }
 import ./home { Home, inside_of, outermost }
 import ./layout { reading_rank }
 import ./places { Place }
+import ./waits { Waits }
 
 // Once the lemmas have moved, the rest is put in the order that it's needed.
 pub type Move = lemma(Lead) | rest
@@ -141,7 +142,8 @@ fn Advancer.needs_of(self, draft: Draft, at: Size, waits: Waits) -> List<Size> {
   layout = draft.layout
   var needs = layout[at].premises.map(premise => draft.stand_in(premise))
   needs.sort_by(need => reading_rank(layout[need].kind))
-  if waits.get(at) is some(blocks) {
+  blocks = waits.blocks_for(at)
+  if not blocks.is_empty() {
     steps = needs.partition_point(need => layout[need].kind is not :fact | :block(_))
     needs = needs[..steps] + blocks + needs[steps..]
   }

@@ -6,9 +6,7 @@
 
 import ./draft { Draft }
 import ./home { Home }
-
-// By node, the blocks beside it that it has to stay below.
-pub type Waits = Map<Size, List<Size>>
+import ./waits { Waits }
 
 // These are the unfinished searches of each home, by the stretch that they take nodes from. Each
 // takes from the stretch that the one before it fills, and has to finish first.
@@ -31,7 +29,7 @@ pub fn Gatherer.bring_forward(edit self, edit draft: Draft, block: Size) {
 
 // Searches until the node is sure to be in the right stretch.
 pub fn Gatherer.catch_up(edit self, edit draft: Draft, at: Size) {
-  if not draft.place(at).is_fixed() { _ = @search(edit draft, draft.home(at), at, Map()) }
+  if not draft.place(at).is_fixed() { _ = @search(edit draft, draft.home(at), at, Waits()) }
 }
 
 // Finishes a home's searches, and returns the nodes that they moved.
@@ -40,7 +38,7 @@ pub fn Gatherer.finish(edit self, edit draft: Draft, home: Home, waits: Waits) -
 }
 
 pub fn Gatherer.finish_all(edit self, edit draft: Draft) {
-  for home in @searches.keys() { _ = @finish(edit draft, home, Map()) }
+  for home in @searches.keys() { _ = @finish(edit draft, home, Waits()) }
 }
 
 // Says whether an unfinished search would move this node if it got there.
@@ -78,9 +76,7 @@ fn Gatherer.search(
 
     edit pending = searches.value_at(last).pending
     for premise in layout[at].premises { pending.push_back(draft.stand_in(premise)) }
-    if waits.get(at) is some(blocks) {
-      for block in blocks { pending.push_back(block) }
-    }
+    for block in waits.blocks_for(at) { pending.push_back(block) }
   }
 
   moved

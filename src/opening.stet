@@ -8,12 +8,12 @@
 import ./advancing { Advancer, Move }
 import ./budget { Budget, TooLarge }
 import ./draft { Draft }
-import ./gathering { Waits }
 import ./home { Home }
 import ./lemmas { Lemma }
 import ./node { Node }
 import ./postponing { postponed_order }
 import ./replacing { Repeat, Replacer }
+import ./waits { Waits }
 
 // `named` holds the positions of the nodes that show the lemmas.
 pub data Opened { layout: List<Node>, named: List<Size> }
@@ -59,7 +59,7 @@ type Opener {
   advancer: Advancer,
   replacer: Replacer,
   budget: Budget,
-  waits: Waits = Map(),  // Those of the moves that have been made.
+  waits: Waits = Waits(),  // Those of the moves that have been made.
 }
 
 fn Opener.new(layout: [Node], lemmas: [Lemma], take budget: Budget, leaves_rivals: Bool) -> Opener {
@@ -91,7 +91,7 @@ fn Opener.has_lost(self, lemma: Lemma) -> Bool {
 fn Opener.finished(self, lemmas: [Lemma]) -> Opened {
   layout = @draft.layout
   named = Set.of(lemmas.flat_map(lemma => @nodes_of(lemma)))
-  awaited = Set.of(@standing_waits().values().flat_map(blocks => blocks))
+  awaited = @waits.standing(@draft).awaited_blocks()
   order = postponed_order(@draft, awaited, named)
   var positions = List<Size>.filled(layout.size, 0)
   for position, at in order { positions[at] = position }
@@ -125,13 +125,13 @@ fn Opener.attempt_lemma(edit self, lemma: Lemma) -> Outcome fails TooLarge | Stu
 // the repeats, and fixes nothing.
 fn Opener.attempt(edit self, move: Move) -> Outcome fails TooLarge | StuckRivals {
   // A wait stands once it's settled, or else later lemmas could decide it.
-  var waits: Waits = if move is :rest { @standing_waits() } else { Map() }
+  var waits = if move is :rest { @waits.standing(@draft) } else { Waits() }
   loop {
     start = @draft.start_move()
     passed = @repeats_passed(@advancer.make(edit @draft, move, waits))
     if passed.is_empty() {
       @draft.commit()
-      for node, blocks in waits { @waits.get_or_insert(node, []).extend(blocks) }
+      @waits.add_all(waits)
       return :made
     }
 
@@ -143,23 +143,8 @@ fn Opener.attempt(edit self, move: Move) -> Outcome fails TooLarge | StuckRivals
 
     if failed.any(repeat => passed[repeat] == repeat.again) { fail StuckRivals {} }
     @draft.undo_to(start)
-    for repeat in failed { waits.get_or_insert(repeat.first, []).push(passed[repeat]) }
+    for repeat in failed { waits.add(repeat.first, passed[repeat]) }
   }
-}
-
-// Leaves out the waits that later moves and merges have ended.
-fn Opener.standing_waits(self) -> Waits {
-  var standing = copy @waits
-  for node, edit blocks in standing {
-    blocks.retain(block => {
-      @draft.is_shown(node)
-        and @draft.is_shown(block)
-        and @draft.home(block) == @draft.home(node)
-        and @draft.is_before(block, node)
-    })
-  }
-
-  standing
 }
 
 // Returns the repeats of these nodes, each with the block around it that has been passed.
