@@ -11,12 +11,9 @@ import ./draft { Draft }
 import ./home { Home }
 import ./lemmas { Lemma }
 import ./node { Node }
-import ./postponing { postponed_order }
+import ./finishing { Opened, finish }
 import ./replacing { Repeat, Replacer }
 import ./waits { Waits }
-
-// `named` holds the positions of the nodes that show the lemmas.
-pub data Opened { layout: List<Node>, named: List<Size> }
 
 pub fn open_with_lemmas(layout: [Node], lemmas: [Lemma], max_size: Size?) -> Opened fails TooLarge {
   // One move may drop a later lemma, and another then free a step that stands in for it. So a lemma
@@ -89,17 +86,7 @@ fn Opener.has_lost(self, lemma: Lemma) -> Bool {
 }
 
 fn Opener.finished(self, lemmas: [Lemma]) -> Opened {
-  layout = @draft.layout
-  named = Set.of(lemmas.flat_map(lemma => @nodes_of(lemma)))
-  awaited = @waits.standing(@draft).awaited_blocks()
-  order = postponed_order(@draft, awaited, named)
-  var positions = List<Size>.filled(layout.size, 0)
-  for position, at in order { positions[at] = position }
-  for at in 0..layout.size { positions[at] = positions[@draft.stand_in(at)] }
-  Opened {
-    layout: order.map(at => layout[at].moved(positions)),
-    named: named.map(at => positions[at]),
-  }
+  finish(@draft, @waits, Set.of(lemmas.flat_map(lemma => @nodes_of(lemma))))
 }
 
 // A lemma that has been dropped everywhere stands for all that derives its statement.

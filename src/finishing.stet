@@ -1,12 +1,28 @@
-// Keeps a waiting lemma's facts and steps with it, rather than above the block that it waits for.
+// Turns a draft back into a layout, once its moves are all made.
 
 import ./draft { Draft }
 import ./home { Home }
 import ./node { Node }
+import ./waits { Waits }
+
+// `named` holds the positions of the nodes that show the lemmas.
+pub data Opened { layout: List<Node>, named: List<Size> }
+
+pub fn finish(draft: Draft, waits: Waits, named: Set<Size>) -> Opened {
+  layout = draft.layout
+  order = postponed_order(draft, waits.standing(draft).awaited_blocks(), named)
+  var positions = List<Size>.filled(layout.size, 0)
+  for position, at in order { positions[at] = position }
+  for at in 0..layout.size { positions[at] = positions[draft.stand_in(at)] }
+  Opened {
+    layout: order.map(at => layout[at].moved(positions)),
+    named: named.map(at => positions[at]),
+  }
+}
 
 // Returns the draft's reading order, with each fact or unnamed step moved below the awaited blocks
-// that stand between it and its first use.
-pub fn postponed_order(draft: Draft, awaited: Set<Size>, named: Set<Size>) -> List<Size> {
+// that stand between it and its first use. That keeps a waiting lemma's facts and steps with it.
+fn postponed_order(draft: Draft, awaited: Set<Size>, named: Set<Size>) -> List<Size> {
   var order = draft.reading_order()
   if awaited.is_empty() { return order }
 
