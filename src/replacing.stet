@@ -3,6 +3,7 @@
 // merging.stet merges a whole layout, which is too slow to try for each lemma. This only looks at
 // what the merge changes: the reasons that it drops, and the steps that it frees from their blocks.
 
+import ./budget { Budget, TooLarge }
 import ./draft { Draft }
 import ./home { Home, assumed_by, homes_of, inner_of, outermost, supposed_around }
 import ./lemmas { Lemma }
@@ -11,20 +12,24 @@ import ./node { Node }
 // The node `again` derives what `first` has made known.
 pub data Repeat { first: Size, again: Size }
 
+// A freed step may land beside a rival, which derives the same thing. Either the one that's ahead
+// for now replaces the other, or both are left, to be merged like any repeat when one is moved.
+pub type Rivals = replace_at_once | leave_to_order
+
 pub type Replacer {
   first_homes: List<Home>,
   named: Set<Size>,
   guarded: Map<Size, Set<Size>> = Map(),  // The named nodes that mustn't be lost, by statement.
-
-  // A freed step may land beside a rival, which derives the same thing. Unless rivals are left for
-  // the caller to merge, the one that's ahead for now replaces the other.
-  leaves_rivals: Bool,
+  rivals: Rivals,
   pub readonly has_met_rivals: Bool = false,
 }
 
-pub fn Replacer.new(layout: [Node], lemmas: [Lemma], leaves_rivals: Bool = false) -> Replacer {
+// The lemmas that are `at_risk` are guarded from the start.
+pub fn Replacer.new(layout: [Node], lemmas: [Lemma], at_risk: [Lemma], rivals: Rivals) -> Replacer {
   named = Set.of(lemmas.flat_map(lemma => lemma.nodes))
-  Replacer { first_homes: homes_of(layout), named, leaves_rivals }
+  var replacer = Replacer { first_homes: homes_of(layout), named, rivals }
+  for lemma in at_risk { replacer.guard(layout, lemma) }
+  replacer
 }
 
 // From now on, no merge loses this lemma. It mustn't be lost already.
@@ -41,8 +46,32 @@ type Aftermath {
   is_doubted: Set<Size> = Set(),
 }
 
+// Merges as many of the repeats as it can, and returns the others in order.
+pub fn Replacer.merge_some(
+  edit self,
+  edit draft: Draft,
+  take repeats: List<Repeat>,
+  edit budget: Budget,
+) -> List<Repeat> fails TooLarge {
+  // They're tried backward, so that if any of several blocks could keep a fact, the first does.
+  repeats.sort_by(repeat => -repeat.again)
+
+  // One merge can make another harmless, by freeing a step that then stands in for a lemma.
+  while not repeats.is_empty() and not @try_merge(edit draft, repeats, edit budget) {
+    count = repeats.size
+    if count > 1 {
+      repeats.retain(one => not @try_merge(edit draft, [one], edit budget))
+    }
+
+    if repeats.size == count { return repeats.reversed() }
+  }
+
+  []
+}
+
 // Returns false, and leaves the draft as it was, if something would be lost.
-pub fn Replacer.try_merge(edit self, edit draft: Draft, repeats: [Repeat]) -> Bool {
+fn Replacer.try_merge(edit self, edit draft: Draft, repeats: [Repeat], edit budget: Budget) -> Bool
+    fails TooLarge {
   checkpoint = draft.checkpoint()
   var aftermath = Aftermath {}
   for repeat in repeats {
@@ -61,6 +90,7 @@ pub fn Replacer.try_merge(edit self, edit draft: Draft, repeats: [Repeat]) -> Bo
   })
 
   if not is_harmless { draft.undo_to(checkpoint) }
+  draft.charge(edit budget)
   is_harmless
 }
 
@@ -84,7 +114,7 @@ fn Replacer.merge_freed(edit self, edit draft: Draft, edit aftermath: Aftermath)
     for again in draft.repeats_of(first) {
       if @is_rival(draft, again, first) {
         @has_met_rivals = true
-        if @leaves_rivals { continue }
+        if @rivals is :leave_to_order { continue }
       }
 
       merge(edit draft, edit aftermath, Repeat { first, again })

@@ -8,13 +8,13 @@ fn merged(sketch: Str, ids: List<Text> = []) -> Text? {
   layout = unfolded(derivation, "G", none)
   first = find_lemmas(derivation, ["L"], layout)[0].nodes[0]
   lemmas = find_lemmas(derivation, ids, layout)
-  var draft = Draft(layout), replacer = Replacer(layout, lemmas)
-  for lemma in lemmas { replacer.guard(layout, lemma) }
+  var draft = Draft(layout), replacer = Replacer(layout, lemmas, lemmas, :replace_at_once)
+  var unlimited = Budget(layout, none)
   draft.fix(first, draft.place(first).stretch)
 
   before = copy draft.entries
   repeats = draft.repeats_of(first).map(again => Repeat { first, again })
-  if not replacer.try_merge(edit draft, repeats) {
+  if not replacer.try_merge(edit draft, repeats, edit unlimited) {
     expect draft.entries == before
     return none
   }
