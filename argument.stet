@@ -6,7 +6,7 @@ import ./src/arranging { arrange, unfolded }
 import ./src/derivation as derivations
 import ./src/ending { ends_with_goal }
 import ./src/facts { numbering_keeps_fact, shows_fact, uses_fact }
-import ./src/lemmas { is_conclusion }
+import ./src/lemmas/finding { is_conclusion }
 import ./src/limiting { keeps_limit }
 import ./src/line
 import ./src/numbering { is_well_numbered, number_lines }

@@ -6,10 +6,10 @@ import ./facts { check_same_facts, uses_fact }
 import ./folding { fold_routine }
 import ./giving { give_facts_in_place }
 import ./layout { OpenAssumption }
-import ./lemmas { check_lemmas, find_lemmas }
+import ./lemmas/finding { check_lemmas, find_lemmas }
+import ./lemmas/opening { open_with_lemmas }
 import ./merging { lay_out_merged }
 import ./node { Node, drop_repeated_premises }
-import ./opening { open_with_lemmas }
 import ./problem { Problem }
 import ./resolving { resolve }
 

@@ -3,9 +3,9 @@
 // Nodes go by their positions in the layout that it began as. A node's home only ever moves
 // outward, so that layout's numbering of homes stays right.
 
-import ./budget { Budget, TooLarge }
-import ./home { Home, assumed_by, block_of, homes_of, inside_of, outermost }
-import ./node { Node }
+import ../budget { Budget, TooLarge }
+import ../home { Home, assumed_by, block_of, homes_of, inside_of, outermost }
+import ../node { Node }
 import ./places { Place, Places }
 
 pub data Entry {

@@ -1,6 +1,6 @@
-import ./arranging { unfolded }
-import ./lemmas { find_lemmas }
-import ./sketching { derivation_of }
+import ../arranging { unfolded }
+import ../sketching { derivation_of }
+import ./finding { find_lemmas }
 
 // Moves L, which has no premises, to the top, and tries to merge its repeats. Lists the steps left.
 fn merged(sketch: Str, ids: List<Text> = []) -> Text? {

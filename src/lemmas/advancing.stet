@@ -1,10 +1,10 @@
 // Moves lemmas forward in a draft, one at a time. Every node stays in its block, and keeps its
 // premises.
 
+import ../home { Home, inside_of, outermost }
+import ../layout { reading_rank }
 import ./draft { Draft }
 import ./gathering { Gatherer }
-import ./home { Home, inside_of, outermost }
-import ./layout { reading_rank }
 import ./places { Place }
 import ./waits { Waits }
 

@@ -1,8 +1,8 @@
 // Turns a draft back into a layout, once its moves are all made.
 
+import ../home { Home }
+import ../node { Node }
 import ./draft { Draft }
-import ./home { Home }
-import ./node { Node }
 import ./waits { Waits }
 
 // `named` holds the positions of the nodes that show the lemmas.

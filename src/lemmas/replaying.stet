@@ -1,11 +1,11 @@
 // Of two rivals, the one that's read first should be kept, and that can depend on later lemmas. So
 // once the moves are known, they're made again, and the order decides between rivals.
 
-import ./budget { Budget, TooLarge }
+import ../budget { Budget, TooLarge }
+import ../home { Home }
 import ./draft { Draft }
+import ./finding { Lemma }
 import ./finishing { Opened }
-import ./home { Home }
-import ./lemmas { Lemma }
 import ./moving { Mover }
 import ./replacing { Replacer }
 

@@ -1,8 +1,8 @@
 // Finds the nodes that the caller's lemmas name.
 
-import ./derivation { Derivation }
-import ./node { Node }
-import ./problem { Problem }
+import ../derivation { Derivation }
+import ../node { Node }
+import ../problem { Problem }
 
 // This holds its positions in a layout, of which it has several if separate blocks each derive it.
 pub data Lemma { nodes: List<Size> }

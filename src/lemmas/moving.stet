@@ -5,12 +5,12 @@
 // instead. Each lemma's move is settled before the next is tried, so none waits for a later one's
 // sake.
 
+import ../budget { Budget, TooLarge }
+import ../node { Node }
 import ./advancing { Advancer, Move }
-import ./budget { Budget, TooLarge }
 import ./draft { Draft }
+import ./finding { Lemma }
 import ./finishing { Opened, finish }
-import ./lemmas { Lemma }
-import ./node { Node }
 import ./replacing { Repeat, Replacer }
 import ./waits { Waits }
 

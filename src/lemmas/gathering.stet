@@ -4,8 +4,8 @@
 // If each lemma's block needs the next one's, finding all of that for each would take quadratic
 // time. So a search can be left unfinished, and only taken as far as the next lemma.
 
+import ../home { Home }
 import ./draft { Draft }
-import ./home { Home }
 import ./waits { Waits }
 
 // These are the unfinished searches of each home, by the stretch that they take nodes from. Each

@@ -3,11 +3,11 @@
 // merging.stet merges a whole layout, which is too slow to try for each lemma. This only looks at
 // what the merge changes: the reasons that it drops, and the steps that it frees from their blocks.
 
-import ./budget { Budget, TooLarge }
+import ../budget { Budget, TooLarge }
+import ../home { Home, assumed_by, homes_of, inner_of, outermost, supposed_around }
+import ../node { Node }
 import ./draft { Draft }
-import ./home { Home, assumed_by, homes_of, inner_of, outermost, supposed_around }
-import ./lemmas { Lemma }
-import ./node { Node }
+import ./finding { Lemma }
 
 // The node `again` derives what `first` has made known.
 pub data Repeat { first: Size, again: Size }
