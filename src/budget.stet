@@ -7,6 +7,10 @@
 // In deep blocks, each premise also takes a look at many assumptions. Those lookups are much
 // cheaper, and plain nesting needs a quadratic number of them, so they have an allowance of their
 // own.
+//
+// Placing lemmas gets a fresh budget, which its retries and its replay share. A move is only
+// charged if it brings out a repeat. Then each change to the draft is one unit of work, even if
+// it's taken back, and each node that's looked at is a lookup.
 
 import ./node { Node }
 

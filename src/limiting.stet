@@ -28,15 +28,15 @@ pub fn crowded_out(layout: [Node], hosts: [Size], fully_folded: [Node], limit: S
     if not is_over[hosts[at]] { continue }
     cites = Set.of(node.premises)
     for cited in cites { limiter.user_counts[cited] += 1 }
-    limiter.drafts[at] = Draft { cites }
+    limiter.candidates[at] = Candidate { cites }
   }
 
-  for at in limiter.drafts.keys() { limiter.fill(at) }
+  for at in limiter.candidates.keys() { limiter.fill(at) }
   limiter.is_left_out
 }
 
-// A step's line, with what has been folded into it so far.
-type Draft {
+// The line that a step would have, with what has been folded into it so far.
+type Candidate {
   cites: Set<Size>,
   untried: List<Size> = [],  // Steps that only this line needs, and that may fit.
 
@@ -48,59 +48,59 @@ type Draft {
 type Limiter {
   limit: Size,
   is_left_out: List<Bool>,
-  user_counts: List<Int>,            // How many drafts cite each node.
-  drafts: Map<Size, Draft> = Map(),  // By node, for those that haven't been folded.
+  user_counts: List<Int>,                    // How many candidates cite each node.
+  candidates: Map<Size, Candidate> = Map(),  // By node, for those that haven't been folded.
 }
 
 fn Limiter.can_fold(self, step: Size) -> Bool { @is_left_out[step] and @user_counts[step] == 1 }
 
-fn Limiter.foldable(self, draft: Draft) -> List<Size> {
-  draft.cites.keys().filter(step => @can_fold(step))
+fn Limiter.foldable(self, candidate: Candidate) -> List<Size> {
+  candidate.cites.keys().filter(step => @can_fold(step))
 }
 
-fn Limiter.take_draft(edit self, step: Size) -> Draft {
-  @drafts.swap_remove(step) else panic("a step has a draft until it's folded")
+fn Limiter.take_candidate(edit self, step: Size) -> Candidate {
+  @candidates.swap_remove(step) else panic("a step has a candidate until it's folded")
 }
 
 fn Limiter.fill(edit self, at: Size) {
-  var draft = @take_draft(at)
+  var candidate = @take_candidate(at)
 
   // The premise with most citations is the last to be folded, and on a tie, the earlier one is.
-  var premises = @foldable(draft).sorted_by(step => (@drafts[step].cites.size, -step))
-  draft.untried = premises.split_off(@count_that_fit(draft, premises))
-  for step in premises { @fold(edit draft, step) }
+  var premises = @foldable(candidate).sorted_by(step => (@candidates[step].cites.size, -step))
+  candidate.untried = premises.split_off(@count_that_fit(candidate, premises))
+  for step in premises { @fold(edit candidate, step) }
 
   // Where branches overlap, a step that was left out may still fit, and so may one that they
   // shared.
-  while draft.untried.pop() is some(step) {
-    excess = @excess(draft.cites, step)
+  while candidate.untried.pop() is some(step) {
+    excess = @excess(candidate.cites, step)
     if excess > 0 {
-      draft.least_excess = min(draft.least_excess, excess)
+      candidate.least_excess = min(candidate.least_excess, excess)
     } else {
-      draft.least_excess -= 1
-      @fold(edit draft, step)
+      candidate.least_excess -= 1
+      @fold(edit candidate, step)
     }
 
-    if draft.untried.is_empty() and draft.least_excess <= 0 {
-      draft.untried = @foldable(draft)
-      draft.least_excess = Int.max_value()
+    if candidate.untried.is_empty() and candidate.least_excess <= 0 {
+      candidate.untried = @foldable(candidate)
+      candidate.least_excess = Int.max_value()
     }
   }
 
-  @drafts[at] = draft
+  @candidates[at] = candidate
 }
 
 // Returns the most premises, from the first on, that can be folded together. Several may fit where
 // fewer don't, if they cite the same things.
-fn Limiter.count_that_fit(self, draft: Draft, premises: [Size]) -> Int {
-  var cites = copy draft.cites, count = 0
+fn Limiter.count_that_fit(self, candidate: Candidate, premises: [Size]) -> Int {
+  var cites = copy candidate.cites, count = 0
   for index, step in premises {
     if @excess(cites, step) <= 0 { count = index + 1 }
 
     // The last is the largest, and copying it for each step of a chain would take quadratic time.
     if index == premises.size - 1 { break }
     cites.swap_remove(step)
-    cites.add_all(@drafts[step].cites)
+    cites.add_all(@candidates[step].cites)
   }
 
   count
@@ -108,7 +108,7 @@ fn Limiter.count_that_fit(self, draft: Draft, premises: [Size]) -> Int {
 
 // How far over the limit a line would be if one of the steps that it cites were folded into it.
 fn Limiter.excess(self, cites: Set<Size>, step: Size) -> Int {
-  added = @drafts[step].cites
+  added = @candidates[step].cites
   overlap = if cites.size <= added.size {
     cites.count(cited => added.has(cited))
   } else {
@@ -118,17 +118,17 @@ fn Limiter.excess(self, cites: Set<Size>, step: Size) -> Int {
   cites.size - 1 + added.size - overlap - @limit
 }
 
-fn Limiter.fold(edit self, edit draft: Draft, step: Size) {
-  var folded = @take_draft(step)
+fn Limiter.fold(edit self, edit candidate: Candidate, step: Size) {
+  var folded = @take_candidate(step)
   @is_left_out[step] = false
-  draft.cites.swap_remove(step)
-  draft.least_excess = min(draft.least_excess, folded.least_excess)
+  candidate.cites.swap_remove(step)
+  candidate.least_excess = min(candidate.least_excess, folded.least_excess)
 
   // Moving the smaller set keeps a chain fast, however high the limit is.
-  if folded.cites.size > draft.cites.size { swap(edit folded.cites, edit draft.cites) }
+  if folded.cites.size > candidate.cites.size { swap(edit folded.cites, edit candidate.cites) }
   for cited in folded.cites {
-    if draft.cites.add(cited) { continue }
+    if candidate.cites.add(cited) { continue }
     @user_counts[cited] -= 1
-    if @can_fold(cited) { draft.untried.push(cited) }
+    if @can_fold(cited) { candidate.untried.push(cited) }
   }
 }
