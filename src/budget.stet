@@ -22,7 +22,7 @@ const lookups_per_work = 16
 
 pub data TooLarge { limit: Size }
 
-pub type Budget { max_size: Size?, work_left: Int = 0, lookups_left: i128 = 0 }
+pub type Budget { pub readonly max_size: Size?, work_left: Int = 0, lookups_left: i128 = 0 }
 
 // The nodes' own premises are allowed for, so that a derivation isn't refused just for being dense.
 pub fn Budget.new(nodes: [Node], max_size: Size?) -> Budget fails TooLarge {

@@ -36,6 +36,8 @@ pub fn Mover.new(layout: [Node], lemmas: [Lemma], take replacer: Replacer) -> Mo
 
 // Makes the moves, as far as it can. Only rivals that the replacer leaves can stop it short.
 pub fn Mover.run(edit self, edit budget: Budget) fails TooLarge {
+  claim if fails refusal { refusal.limit == budget.max_size }
+
   // A merge can change what a move needs, or free a lemma from its block, so the moves are then
   // worked out again. Each round has fewer nodes than the last.
   while not @is_settled {
@@ -75,6 +77,8 @@ fn Mover.nodes_of(self, lemma: Lemma) -> List<Size> {
 }
 
 fn Mover.attempt_lemma(edit self, lemma: Lemma, edit budget: Budget) -> Outcome fails TooLarge {
+  claim if fails refusal { refusal.limit == budget.max_size }
+
   for move in @advancer.moves_for(edit @draft, @nodes_of(lemma)) {
     outcome = @attempt(move, edit budget)
     if outcome is not :made { return outcome }
@@ -86,6 +90,8 @@ fn Mover.attempt_lemma(edit self, lemma: Lemma, edit budget: Budget) -> Outcome 
 // Makes the move if it brings out no repeat, once whatever has to wait does. Otherwise this merges
 // the repeats, and fixes nothing. A move that brings out none isn't charged to the budget.
 fn Mover.attempt(edit self, move: Move, edit budget: Budget) -> Outcome fails TooLarge {
+  claim if fails refusal { refusal.limit == budget.max_size }
+
   // A wait stands once it's settled, or else later lemmas could decide it.
   var waits = if move is :rest { @waits.standing(@draft) } else { Waits() }
   loop {

@@ -22,6 +22,8 @@ import ./replacing { Replacer }
 import ./replaying { replayed }
 
 pub fn open_with_lemmas(layout: [Node], lemmas: [Lemma], max_size: Size?) -> Opened fails TooLarge {
+  claim if fails refusal { refusal.limit == max_size }
+
   // One move may drop a later lemma, and another then free a step that stands in for it. So a lemma
   // is only guarded ahead of its turn if it has been seen to end up lost.
   var at_risk = List<Lemma>(), budget = Budget(layout, max_size)

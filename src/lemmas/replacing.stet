@@ -53,6 +53,8 @@ pub fn Replacer.merge_some(
   take repeats: List<Repeat>,
   edit budget: Budget,
 ) -> List<Repeat> fails TooLarge {
+  claim if fails refusal { refusal.limit == budget.max_size }
+
   // They're tried backward, so that if any of several blocks could keep a fact, the first does.
   repeats.sort_by(repeat => -repeat.again)
 
@@ -72,6 +74,8 @@ pub fn Replacer.merge_some(
 // Returns false, and leaves the draft as it was, if something would be lost.
 fn Replacer.try_merge(edit self, edit draft: Draft, repeats: [Repeat], edit budget: Budget) -> Bool
     fails TooLarge {
+  claim if fails refusal { refusal.limit == budget.max_size }
+
   checkpoint = draft.checkpoint()
   var aftermath = Aftermath {}
   for repeat in repeats {

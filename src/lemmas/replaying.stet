@@ -12,6 +12,8 @@ import ./replacing { Replacer }
 // Returns none if the original should stand. It does unless each block ends up with the same
 // statements, since later lemmas mustn't decide what waits.
 pub fn replayed(original: Mover, at_risk: [Lemma], edit budget: Budget) -> Opened? fails TooLarge {
+  claim if fails refusal { refusal.limit == budget.max_size }
+
   if not original.replacer.has_met_rivals { return none }
 
   layout = original.draft.layout
