@@ -1,4 +1,5 @@
 import ./sketching { derivation_of, sketch_of }
+import ./tangles { cascade_steps }
 
 fn arranged(sketch: Str, options: Options = Options {}) -> Text {
   derivation = derivation_of(sketch)
@@ -80,29 +81,24 @@ test "a folded step keeps its fact, even in a block that supposes the same thing
   expect arranged("F!; A?; A' ~ F; X < A' A; G < A:X") == "F [ A X(F A) :X] G(:X)"
 }
 
-// Has 5 steps and blocks for each of `count`, and 5 more. Each block repeats what a merge frees
-// from the one before it, or if they're read backward, from the one after it.
-fn cascade(count: Int, is_backward: Bool) -> Text {
-  steps =
-    List.filled_by(count, i => "A{i}?; X{i}' < A{i}; X{i + 1} < X{i}'; C{i} < X{i + 1} A{i} O")
-  var blocks = List.filled_by(count, i => "A{i}:C{i}")
-  if is_backward { blocks.reverse() }
-  "X0!; O?; {steps.join("; ")}; L < {blocks.join(" ")}; G < X0 O:L"
+// X0 is known from the start. This has 5 steps and blocks for each of `count`, and 5 more.
+fn from_a_fact(count: Int, is_backward: Bool) -> Text {
+  "X0!; O?; {cascade_steps(count, is_backward)}; G < X0 O:L"
 }
 
 test "a cascade of merges needs no more room than its own size" {
-  sketch = cascade(100, false)
+  sketch = from_a_fact(100, false)
   expect arranged(sketch, Options { max_size: 505 }) == arranged(sketch)
   expect arranged(sketch, Options { max_size: 504 }) fails :too_large(504)
 }
 
 test "a cascade that takes a round for each block is refused, unless the limit has room for that" {
-  sketch = cascade(100, true)
+  sketch = from_a_fact(100, true)
   unlimited = arranged(sketch)
   expect not unlimited.contains("'")
   expect arranged(sketch, Options { max_size: 505 }) fails :too_large(505)
   expect arranged(sketch, Options { max_size: 7_000 }) == unlimited
-  expect arranged(cascade(15, true), Options { max_size: 80 }) succeeds
+  expect arranged(from_a_fact(15, true), Options { max_size: 80 }) succeeds
 }
 
 test "too many steps are refused before their assumptions are worked out" {

@@ -3,6 +3,7 @@
 import argument { Argument, Options, explain }
 import /src/arranging { arrange }
 import /src/sketching { derivation_of, sketch_of }
+import /src/tangles { cascade, waiting_chain }
 
 fn naming(ids: Str, options: Options) -> Options {
   Options { ..options, lemmas: ids.words().map(id => copy id) }
@@ -241,37 +242,25 @@ test "a lemma waits if a step that it frees would replace the only use of a fact
     == "[ A L'(A) X'(L') :X'] F L(F) K(:X') E X(E) G(K L X)"
 }
 
-// Merging X0 frees X1 from its block, merging that frees X2, and so on.
-fn cascade() -> Text {
-  steps = List.filled_by(100, i => "A{i}?; X{i}' < A{i}; X{i + 1} < X{i}'; C{i} < X{i + 1} A{i} O")
-  blocks = List.filled_by(100, i => "A{i}:C{i}").reversed().join(" ")
-  "X0 <; O?; {steps.join("; ")}; L < {blocks}; K < O:L; G < K X0"
-}
-
 test "max_size doesn't cancel a lemma's move" {
-  whole = explained(cascade(), "X0")
-  expect arranged(cascade(), "X0").starts_with("X0() X1(X0) ") and whole.lines.size == 305
-  expect explained(cascade(), "X0", Options { max_size: 7_000 }) == whole
+  whole = explained(cascade(100), "X0")
+  expect arranged(cascade(100), "X0").starts_with("X0() X1(X0) ") and whole.lines.size == 305
+  expect explained(cascade(100), "X0", Options { max_size: 7_000 }) == whole
 
-  limited = explained(cascade(), "X0", Options { max_size: each(506, 2_000) }) catch :too_large(_) {
+  limited = explained(cascade(100), "X0", Options {
+    max_size: each(506, 2_000),
+  }) catch :too_large(_) {
     return
   }
 
   expect limited == whole
 }
 
-// X0 has to wait for a block that needs X1, which has to wait for a block that needs X2, and so on.
-fn waiting_chain() -> Text {
-  steps = List.filled_by(100, i => "A{i}?; F{i}!; X{i + 1} <; X{i}' < A{i} F{i} X{i + 1}")
-  blocks = List.filled_by(100, i => "A{i}:X{i}'").reversed().join(" ")
-  "X0 <; {steps.join("; ")}; K < {blocks}; G < K X0"
-}
-
 test "the call is refused if max_size leaves too little work to place the lemmas" {
-  tight = Options { max_size: 503 }
-  expect explained(waiting_chain(), "", tight) succeeds
-  expect explained(waiting_chain(), "X0", tight) fails :too_large(503)
-  expect explained(waiting_chain(), "X0 F0", tight) fails :not_a_conclusion("F0")
+  tight = Options { max_size: 606 }
+  expect explained(waiting_chain(100), "", tight) succeeds
+  expect explained(waiting_chain(100), "X0", tight) fails :too_large(606)
+  expect explained(waiting_chain(100), "X0 F0", tight) fails :not_a_conclusion("F0")
 }
 
 test "lemmas that bring out no repeat aren't refused, however much work they take" {
@@ -282,9 +271,9 @@ test "lemmas that bring out no repeat aren't refused, however much work they tak
 }
 
 test "a bad lemma is reported ahead of having too little work to place the others" {
-  expect explained(cascade(), "", Options { max_size: 506 }) succeeds
-  expect explained(cascade(), "", Options { max_size: 505 }) fails :too_large(505)
-  expect explained(cascade(), "X0 O", Options { max_size: 506 }) fails :not_a_conclusion("O")
+  expect explained(cascade(100), "", Options { max_size: 506 }) succeeds
+  expect explained(cascade(100), "", Options { max_size: 505 }) fails :too_large(505)
+  expect explained(cascade(100), "X0 O", Options { max_size: 506 }) fails :not_a_conclusion("O")
 }
 
 test "a lemma that holds outright isn't given up for the same words under an assumption" {

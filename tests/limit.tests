@@ -7,6 +7,7 @@ import /src/budget { Budget }
 import /src/layout { lay_out }
 import /src/resolving { resolve }
 import /src/sketching { derivation_of }
+import /src/tangles { cascade, waiting_chain }
 import ./samples { Sample, Shape, sample_of }
 
 test "max_size refuses just what's larger, and changes nothing that fits" (seed: u32) {
@@ -45,27 +46,15 @@ test "no more reasoning is laid out if steps are supplied twice" (seed: u32) {
   expect reasoning_laid_out(sample.doubled(seed)) == reasoning_laid_out(sample)
 }
 
-// Moving X0 either frees X1 from a block, or has to wait for a block that needs X1, and so on.
-type Link = frees | waits
-
-fn tangle(link: Link, count: Int) -> Text {
-  steps = List.filled_by(count, i => match link {
-    :frees => "A{i}?; X{i}' < A{i}; X{i + 1} ~ X{i}'; C{i} < X{i + 1} A{i} O"
-    :waits => "A{i}?; F{i}!; X{i + 1} <; X{i}' ~ A{i} F{i} X{i + 1}; C{i} < X{i}'"
-  })
-
-  blocks = List.filled_by(count, i => "A{i}:C{i}").reversed().join(" ")
-  "X0 <; O?; {steps.join("; ")}; L < {blocks}; K < O:L; G < K X0"
-}
-
 test "with any options, max_size either refuses the call or changes nothing" (
   count: u8,
   spare: u8,
   should_fold: Bool,
   facts_in_place: Bool,
 ) {
-  derivation = derivation_of(tangle(each(Link.all), 1 + count % 120))
-  options = Options { should_fold, facts_in_place, lemmas: ["X0", "X{spare % (1 + count % 120)}"] }
+  links = 1 + count % 120
+  derivation = derivation_of(each(cascade(links, rule: "~"), waiting_chain(links)))
+  options = Options { should_fold, facts_in_place, lemmas: ["X0", "X{spare % links}"] }
   limit = resolve(derivation, "G").size + spare
   limited = explain(derivation, "G", Options { ..options, max_size: limit }) catch problem {
     expect problem == :too_large(limit)
