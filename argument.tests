@@ -1,8 +1,5 @@
 import ./src/sketching { derivation_of }
-
-fn explained(sketch: Str, options: Options = Options {}) -> Argument {
-  explain(derivation_of(sketch), "G", options)
-}
+import ./tests/explaining { explained, unworded }
 
 fn numbered(sketch: Str) -> Text {
   explained(sketch).lines
@@ -186,11 +183,6 @@ test "prose repeats a statement that's more than remind_beyond lines above the c
 test "a block, a recall and what's cited from straight below get no reminder" {
   sketch = each("F!; A?; G < A:F", "E!; F!; L < E; G < L F")
   expect explained(sketch, Options { remind_beyond: 0 }).prose() == explained(sketch).prose()
-}
-
-// Here every rule's wording is empty.
-fn unworded(sketch: Str, options: Options = Options {}) -> Argument {
-  explain(derivation_of(sketch, is_worded: false), "G", options)
 }
 
 test "an outline's numbers line up on the right" {

@@ -67,7 +67,7 @@ test "the limit is kept by showing more steps, and changes no argument that's wi
   seed: u32,
 ) {
   for sample in samples_of(seed) {
-    unlimited = sample.explained(Options {}).lines
+    unlimited = sample.explained().lines
     for limit in 0..=highest_limit {
       lines = sample.explained(Options { max_citations: limit }).lines
       expect is_within(lines, limit) and (limit > 0 or folded_steps(lines).is_empty())

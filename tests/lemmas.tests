@@ -1,17 +1,10 @@
 // Examples of the option `lemmas`, in the notation of sketching.tests.
 
-import argument { Argument, Options, explain }
+import argument { Options, explain }
 import /src/arranging { arrange }
 import /src/sketching { derivation_of, sketch_of }
 import /src/tangles { cascade, waiting_chain }
-
-fn naming(ids: Str, options: Options) -> Options {
-  Options { ..options, lemmas: ids.words().map(id => copy id) }
-}
-
-fn explained(sketch: Str, lemmas: Str, options: Options = Options {}) -> Argument {
-  explain(derivation_of(sketch, is_worded: false), "G", naming(lemmas, options))
-}
+import ./explaining { naming, unworded }
 
 fn arranged(sketch: Str, lemmas: Str, options: Options = Options {}) -> Text {
   derivation = derivation_of(sketch)
@@ -21,7 +14,7 @@ fn arranged(sketch: Str, lemmas: Str, options: Options = Options {}) -> Text {
 // Lists an argument's lines by their steps, as in "F L [A, L recalled] G".
 fn listed(sketch: Str, lemmas: Str, options: Options = Options {}) -> Text {
   var text = "", depth = 0
-  for line in explained(sketch, lemmas, options).lines {
+  for line in unworded(sketch, naming(lemmas, options)).lines {
     outer_depth = if line.role is :assumed { line.depth - 1 } else { line.depth }
     text.add("]".repeat(replace(edit depth, line.depth) - outer_depth))
     text.add(match line.role {
@@ -37,21 +30,21 @@ fn listed(sketch: Str, lemmas: Str, options: Options = Options {}) -> Text {
 const two_cases = "F1!; A?; B?; L < F1; X < A F1; Y < B L; G < A:X B:Y"
 
 test "the first id that names a fact, an assumption or nothing is refused" {
-  expect explained(two_cases, "L Q F1") fails :not_a_conclusion("Q")
-  expect explained(two_cases, "F1") fails :not_a_conclusion("F1")
-  expect explained(two_cases, "A") fails :not_a_conclusion("A")
-  expect explained("G!", "G") fails :not_a_conclusion("G")
-  expect explained("E!; F!; G < F", "E") fails :not_a_conclusion("E")
+  expect unworded(two_cases, naming("L Q F1")) fails :not_a_conclusion("Q")
+  expect unworded(two_cases, naming("F1")) fails :not_a_conclusion("F1")
+  expect unworded(two_cases, naming("A")) fails :not_a_conclusion("A")
+  expect unworded("G!", naming("G")) fails :not_a_conclusion("G")
+  expect unworded("E!; F!; G < F", naming("E")) fails :not_a_conclusion("E")
 }
 
 test "every other problem comes ahead of a bad lemma" {
   expect explain(derivation_of(two_cases), "H", Options { lemmas: ["Q"] }) fails :unknown_goal("H")
-  expect explained("G < F", "Q") fails :unknown_step(_)
-  expect explained("G < G", "Q") fails :circular(_)
-  expect explained("A?; G < A", "Q") fails :open_assumption("A")
-  expect explained("A?; X < A; Y < X; G < A:X A:Y", "Q", Options { max_size: 7 }) fails :too_large(
-    7
-  )
+  expect unworded("G < F", naming("Q")) fails :unknown_step(_)
+  expect unworded("G < G", naming("Q")) fails :circular(_)
+  expect unworded("A?; G < A", naming("Q")) fails :open_assumption("A")
+  expect unworded("A?; X < A; Y < X; G < A:X A:Y", naming("Q", Options {
+    max_size: 7,
+  })) fails :too_large(7)
 }
 
 test "a named routine step has a line, and others are folded into it" {
@@ -71,14 +64,14 @@ test "an id stands for the step that it was merged into" {
 
 test "a lemma that the goal doesn't use, or that a fact gives, has no effect" {
   sketch = "E!; F!; X < E; F' < E; U < F; V < V nowhere; G < X F' F"
-  expect explained(sketch, each("U", "V", "F'")) == explained(sketch, "")
+  expect unworded(sketch, naming(each("U", "V", "F'"))) == unworded(sketch)
 }
 
 const facts = "F1!; F2!; F3!"
 
 test "the argument opens with the lemmas, each where it's first listed" {
   sketch = "{facts}; X < F1; Y < F2; Z < F3; G < X Y Z"
-  expect explained(sketch, each("Z Y", "Z Y Z")).outline() == """
+  expect unworded(sketch, naming(each("Z Y", "Z Y Z"))).outline() == """
        F3  [given]
     1. Z  [from the line above]
        F2  [given]
@@ -88,11 +81,11 @@ test "the argument opens with the lemmas, each where it's first listed" {
        G  [from 1, 2 and the line above]
     """
 
-  expect explained(sketch, each("X", "G", "G Z")) == explained(sketch, "")
+  expect unworded(sketch, naming(each("X", "G", "G Z"))) == unworded(sketch)
 }
 
 test "a lemma that an earlier one needs comes where that one needs it" {
-  expect explained("{facts}; X < F1; Y < F2; Z < Y F3; G < X Z", "Z Y").prose() == """
+  expect unworded("{facts}; X < F1; Y < F2; Z < Y F3; G < X Z", naming("Z Y")).prose() == """
     Since F2, it follows that Y. And since F3, it follows that Z (1).
 
     Since F1, it follows that X. From this and (1), it follows that G.
@@ -102,7 +95,7 @@ test "a lemma that an earlier one needs comes where that one needs it" {
 }
 
 test "what a lemma needs comes in the order that it would if the lemma were the goal" {
-  expect explained("{facts}; X < F1; Y < F2; W < X; L < Y X; G < W L", "L").outline() == """
+  expect unworded("{facts}; X < F1; Y < F2; W < X; L < Y X; G < W L", naming("L")).outline() == """
        F2  [given]
     1. Y  [from the line above]
        F1  [given]
@@ -115,8 +108,8 @@ test "what a lemma needs comes in the order that it would if the lemma were the 
 
 test "a routine lemma comes first, with the step that's folded into it" {
   sketch = "{facts}; R1 ~ F1; R2 ~ R1 F2; X < F3; G < X R2"
-  expect explained(sketch, "").lines.last()?.folded == ["R1", "R2"]
-  expect explained(sketch, "R2").outline() == """
+  expect unworded(sketch).lines.last()?.folded == ["R1", "R2"]
+  expect unworded(sketch, naming("R2")).outline() == """
        F1  [given]
        F2  [given]
     1. R2  [from the 2 lines above, after 1 routine step]
@@ -127,7 +120,7 @@ test "a routine lemma comes first, with the step that's folded into it" {
 }
 
 test "a lemma brings the block that it's from" {
-  expect explained("{facts}; A?; X < F1; Y < A F2; L < A:Y; G < X L", "L").outline() == """
+  expect unworded("{facts}; A?; X < F1; Y < A F2; L < A:Y; G < X L", naming("L")).outline() == """
     1. F2  [given]
     2. | A  [assumed]
     3. | Y  [from 1 and 2]
@@ -140,8 +133,8 @@ test "a lemma brings the block that it's from" {
 
 test "facts are put in place on the new order" {
   in_place = Options { facts_in_place: true }
-  expect explained(two_cases, "", in_place).lines.count(line => line.statement == "F1") == 2
-  expect explained(two_cases, "L", in_place).outline() == """
+  expect unworded(two_cases, in_place).lines.count(line => line.statement == "F1") == 2
+  expect unworded(two_cases, naming("L", in_place)).outline() == """
     1. F1  [given]
     2. L  [from 1]
     3. | A  [assumed]
@@ -154,7 +147,7 @@ test "facts are put in place on the new order" {
 }
 
 test "reminders and max_citations go by the new order" {
-  expect explained("E!; F!; X < E; L < F; G < X L", "L", Options { remind_beyond: 2 })
+  expect unworded("E!; F!; X < E; L < F; G < X L", naming("L", Options { remind_beyond: 2 }))
     .prose()
     .ends_with("From this and (1: L), it follows that G.")
 
@@ -243,13 +236,14 @@ test "a lemma waits if a step that it frees would replace the only use of a fact
 }
 
 test "max_size doesn't cancel a lemma's move" {
-  whole = explained(cascade(100), "X0")
+  whole = unworded(cascade(100), naming("X0"))
   expect arranged(cascade(100), "X0").starts_with("X0() X1(X0) ") and whole.lines.size == 305
-  expect explained(cascade(100), "X0", Options { max_size: 7_000 }) == whole
+  expect unworded(cascade(100), naming("X0", Options { max_size: 7_000 })) == whole
 
-  limited = explained(cascade(100), "X0", Options {
-    max_size: each(506, 2_000),
-  }) catch :too_large(_) {
+  limited = unworded(
+    cascade(100),
+    naming("X0", Options { max_size: each(506, 2_000) }),
+  ) catch :too_large(_) {
     return
   }
 
@@ -258,22 +252,25 @@ test "max_size doesn't cancel a lemma's move" {
 
 test "the call is refused if max_size leaves too little work to place the lemmas" {
   tight = Options { max_size: 606 }
-  expect explained(waiting_chain(100), "", tight) succeeds
-  expect explained(waiting_chain(100), "X0", tight) fails :too_large(606)
-  expect explained(waiting_chain(100), "X0 F0", tight) fails :not_a_conclusion("F0")
+  expect unworded(waiting_chain(100), tight) succeeds
+  expect unworded(waiting_chain(100), naming("X0", tight)) fails :too_large(606)
+  expect unworded(waiting_chain(100), naming("X0 F0", tight)) fails :not_a_conclusion("F0")
 }
 
 test "lemmas that bring out no repeat aren't refused, however much work they take" {
   steps = List.filled_by(200, i => "A{i}?; L{i} < A{i}; Y{i} < L{i} S{i}; S{i + 1} < A{i}:Y{i}")
   sketch = "B?; S0' < B; S0 < B:S0'; {steps.join("; ")}; G < S200"
   lemmas = List.filled_by(200, i => "L{i}").reversed().join(" ")
-  expect explained(sketch, lemmas, Options { max_size: 1_005 }) == explained(sketch, lemmas)
+  expect unworded(sketch, naming(lemmas, Options { max_size: 1_005 }))
+    == unworded(sketch, naming(lemmas))
 }
 
 test "a bad lemma is reported ahead of having too little work to place the others" {
-  expect explained(cascade(100), "", Options { max_size: 506 }) succeeds
-  expect explained(cascade(100), "", Options { max_size: 505 }) fails :too_large(505)
-  expect explained(cascade(100), "X0 O", Options { max_size: 506 }) fails :not_a_conclusion("O")
+  expect unworded(cascade(100), Options { max_size: 506 }) succeeds
+  expect unworded(cascade(100), Options { max_size: 505 }) fails :too_large(505)
+  expect unworded(cascade(100), naming("X0 O", Options { max_size: 506 })) fails :not_a_conclusion(
+    "O"
+  )
 }
 
 test "a lemma that holds outright isn't given up for the same words under an assumption" {
@@ -288,7 +285,8 @@ test "a lemma under one assumption isn't given up for the same words under anoth
 
 test "a lemma that's derived both in a block and outright is still derived outright" {
   sketch = "A?; X < A; Y < X; P < X; Q < A:P; Y' < P; Z < Y'; X' < Q; J < A:Y; K < A:Z; G < J X' K"
-  expect explained(sketch, each("", "P")).lines.any(line => line.step == "P" and line.depth == 0)
+  expect unworded(sketch, naming(each("", "P"))).lines
+    .any(line => line.step == "P" and line.depth == 0)
 }
 
 test "a routine step that stands in for a lemma in one block isn't folded" {

@@ -1,13 +1,10 @@
 // Tries the order that `lemmas` gives on random derivations, using only what a caller can see.
 
-import argument { Line, Options, explain }
+import argument { Line }
 import random
-import ./samples { Sample, Shape, sample_of }
+import ./samples { Sample, Shape, ids_of, sample_of }
 
-fn unfolded(sample: Sample, goal: Int, lemmas: List<Int> = []) -> List<Line> {
-  options = Options { should_fold: false, lemmas: lemmas.map(at => "{at}") }
-  explain(sample.derivation(), "{goal}", options).lines.map(line => Line { ..line, number: none })
-}
+fn unnumbered(lines: [Line]) -> List<Line> { lines.map(line => Line { ..line, number: none }) }
 
 fn outer_statements(lines: [Line]) -> List<Text> {
   lines.filter(line => line.depth == 0).map(line => copy line.statement)
@@ -37,7 +34,7 @@ fn needed_by(lines: [Line], last: Int) -> Set<Int> {
 // Steps that give one block share it, even if they list its assumptions in different orders. This
 // returns the sample with each in the order that the argument without lemmas shows.
 fn with_shown_orders(take sample: Sample) -> Sample {
-  lines = unfolded(sample, sample.goal())
+  lines = sample.unfolded()
   for citation in lines.flat_map(line => line.cites) {
     :block(span) = citation else continue
     others = lines[span.first + 1..].find_where(line => line.role is not :also_assumed)
@@ -64,24 +61,24 @@ test "the argument is each lemma's own in turn, and then the goal's, without wha
   lemmas = sample.lemmas(seed).filter(at => sample.open_assumptions(at).is_empty())
   used = lemmas.filter(at => at == goal or sample.support(goal).has(at))
   model = with_shown_orders(sample)
-  parts = (used + [goal]).map(at => unfolded(model, at))
+  parts = (used + [goal]).map(at => unnumbered(model.unfolded(goal: at)))
 
-  lines = unfolded(sample, goal, lemmas)
-  expect lines[..parts[0].size] == parts[0] and lines.size == unfolded(sample, goal).size
+  lines = unnumbered(sample.unfolded(ids_of(lemmas)))
+  expect lines[..parts[0].size] == parts[0] and lines.size == sample.unfolded().size
   expect outer_statements(lines) == Set.of(parts.flat_map(part => outer_statements(part))).keys()
 
   // It makes no difference which copy is named, if each step is supplied twice.
   copies = lemmas.map(at => 2 * at + (at + seed) % 2)
-  expect outer_statements(unfolded(sample.doubled(seed), 2 * goal, copies))
+  expect outer_statements(sample.doubled(seed).unfolded(ids_of(copies), 2 * goal))
     == outer_statements(lines)
 }
 
 test "only what the first lemma and its block need comes before it" (seed: u32) {
   sample = sample_of(seed, :all_different)
-  usual = unfolded(sample, sample.goal())
+  usual = sample.unfolded()
   for lemma, step in sample.steps {
     usual_place = usual.find_where(line => derives(line, step.statement)) else continue
-    lines = unfolded(sample, sample.goal(), [lemma] + sample.lemmas(seed))
+    lines = sample.unfolded(ids_of([lemma] + sample.lemmas(seed)))
     place = lines.find_where(line => derives(line, step.statement)) else panic("it's still shown")
     expect place <= usual_place
 
@@ -117,7 +114,7 @@ test "a line only comes before a lemma for that one's sake, or for one that's li
   seed: u32,
 ) {
   sample = sample_of(seed, each(Shape.all)).without_repeats()
-  derived = unfolded(sample, sample.goal()).filter(line => line.role is :derived(_))
+  derived = sample.unfolded().filter(line => line.role is :derived(_))
 
   // A lemma that several blocks derive has more to wait for, which the examples cover.
   var named = derived.filter(line => derived.count(other => other.step == line.step) == 1)
@@ -126,7 +123,7 @@ test "a line only comes before a lemma for that one's sake, or for one that's li
   named.truncate(12)
   if named.find_max_by(line => line.depth) is some(deepest) { named.swap(0, deepest) }
 
-  lines = unfolded(sample, sample.goal(), named.filter_map(line => line.step.to_int()))
+  lines = sample.unfolded(named.map(line => copy line.step))
   needs = List.filled_by(lines.size, at => needed_by(lines, at))
   places = named.map(lemma => {
     lines.find_where(line => derives(line, lemma.statement)) else panic("it's still shown")
@@ -146,13 +143,21 @@ test "a line only comes before a lemma for that one's sake, or for one that's li
   }
 }
 
-test "a lemma outside every block only waits if a block above derives something again" (seed: u32) {
-  sample = sample_of(seed, each(Shape.all))
-  for usual in unfolded(sample, sample.goal()) {
-    if usual.depth > 0 or usual.role is :given { continue }
-    lines = sample.explained(Options { should_fold: false, lemmas: [usual.step] }).lines
+// An argument with just one lemma, where that lemma's line is, and the lines that it needs.
+type NamedAlone { lines: List<Line>, place: Int, needed: Set<Int> }
+
+// Names each conclusion that's outside every block, in turn.
+fn each_named_alone(sample: Sample) -> List<NamedAlone> {
+  sample.unfolded().filter(line => line.depth == 0 and line.role is not :given).map(usual => {
+    lines = sample.unfolded([usual.step])
     place = lines.find_last_where(line => derives(line, usual.statement)) else panic("it's shown")
-    needed = needed_by(lines, place)
+    NamedAlone { lines, place, needed: needed_by(lines, place) }
+  })
+}
+
+test "a lemma outside every block only waits if a block above derives something again" (seed: u32) {
+  for alone in each_named_alone(sample_of(seed, each(Shape.all))) {
+    NamedAlone { lines, place, needed } = alone
     expect lines[place].depth == 0
     expect needed.size == place + 1 or needed.any(at => {
       any above in 0..at {
@@ -165,12 +170,8 @@ test "a lemma outside every block only waits if a block above derives something 
 test "a line only goes ahead of a waiting lemma if a block needs it, or a step from one" (
   seed: u32,
 ) {
-  sample = sample_of(seed, :rederived)
-  for usual in unfolded(sample, sample.goal()) {
-    if usual.depth > 0 or usual.role is :given { continue }
-    lines = sample.explained(Options { should_fold: false, lemmas: [usual.step] }).lines
-    place = lines.find_last_where(line => derives(line, usual.statement)) else panic("it's shown")
-    needed = needed_by(lines, place)
+  for alone in each_named_alone(sample_of(seed, :rederived)) {
+    NamedAlone { lines, place, needed } = alone
     above = List.filled_by(place, at => at)
     wait_end = above.last_where(at => lines[at].depth > 0 and not needed.has(at)) else continue
 
@@ -187,7 +188,7 @@ test "a line only goes ahead of a waiting lemma if a block needs it, or a step f
 
 test "no lemma is folded or lost" (seed: u32) {
   sample = sample_of(seed, each(Shape.all))
-  usual = unfolded(sample, sample.goal())
+  usual = sample.unfolded()
   named = sample.lemmas(seed).map(at => copy sample.steps[at].statement)
   for options in sample.mixes(seed).filter(mix => not mix.lemmas.is_empty()) {
     lines = sample.explained(options).lines
@@ -202,8 +203,8 @@ test "no lemma is folded or lost" (seed: u32) {
 test "nothing moves if the goal is listed first, or if ids are listed again" (seed: u32) {
   sample = sample_of(seed, each(Shape.all))
   goal = sample.goal()
-  lemmas = sample.lemmas(seed)
-  expect unfolded(sample, goal, lemmas + lemmas.reversed()) == unfolded(sample, goal, lemmas)
+  lemmas = ids_of(sample.lemmas(seed))
+  expect sample.unfolded(lemmas + lemmas.reversed()) == sample.unfolded(lemmas)
   expect sample.steps[goal].kind is :fact
-    or unfolded(sample, goal, [goal] + lemmas) == unfolded(sample, goal)
+    or sample.unfolded(ids_of([goal]) + lemmas) == sample.unfolded()
 }

@@ -3,10 +3,6 @@
 import argument { Argument, Citation, Line, Options, Problem, Role, Span, explain }
 import ./samples { Premise, Sample, Shape, Step, sample_of }
 
-fn explained(sample: Sample, should_fold: Bool = true) -> Argument {
-  sample.explained(Options { should_fold })
-}
-
 fn arguments_of(seed: u32) -> List<Argument> {
   Shape.all.flat_map(shape => {
     sample = sample_of(seed, shape)
@@ -87,7 +83,7 @@ test "nothing is derived or given where it's already known" (seed: u32) {
 test "what any of the goal's facts gives is never derived" (seed: u32) {
   sample = sample_of(seed, each(Shape.all))
   given = sample.used_facts().map(at => copy sample.steps[at].statement)
-  lines = explained(sample, false).lines
+  lines = sample.unfolded()
   expect not lines.any(line => line.role is :derived(_) and given.has(line.statement))
 }
 
@@ -95,7 +91,7 @@ test "folding leaves each line resting on the same facts, and accounts for each 
   sample = sample_of(seed, each(Shape.all))
   for options in sample.mixes(seed).filter(mix => mix.should_fold and not mix.facts_in_place) {
     folded = sample.explained(options).lines
-    whole = sample.explained(Options { should_fold: false, lemmas: options.lemmas }).lines
+    whole = sample.unfolded(options.lemmas)
     before = facts_by_line(whole)
     expect facts_by_line(folded).all(entry => before.has(entry))
     expect (folded.map(line => copy line.step) + folded.flat_map(line => line.folded)).sorted()
@@ -106,12 +102,12 @@ test "folding leaves each line resting on the same facts, and accounts for each 
 test "the goal leads back to just the facts that it did in the derivation" (seed: u32) {
   sample = sample_of(seed, :all_different)
   facts = Set.of(sample.used_facts().map(at => "{at}"))
-  expect facts_by_line(explained(sample).lines).last() == ("{sample.goal()}", facts)
+  expect facts_by_line(sample.explained().lines).last() == ("{sample.goal()}", facts)
 }
 
 test "the goal keeps every fact if steps are supplied twice, under different ids" (seed: u32) {
   sample = sample_of(seed, :all_different)
-  lines = explained(sample.doubled(seed), each(true, false)).lines
+  lines = sample.doubled(seed).explained(Options { should_fold: each(true, false) }).lines
   expect grounds(lines)[lines.size - 1].map(at => copy lines[at].statement).sorted()
     == sample.used_facts().map(at => copy sample.steps[at].statement).sorted()
 }
@@ -149,7 +145,7 @@ test "a line is only inside a block if it depends on that block's assumptions" (
 
 test "the goal leads back to the same facts with any mix of options" (seed: u32) {
   sample = sample_of(seed, each(Shape.all))
-  plain = facts_by_line(explained(sample).lines)
+  plain = facts_by_line(sample.explained().lines)
   for options in sample.mixes(seed) {
     expect facts_by_line(sample.explained(options).lines).last() == plain.last()
   }
@@ -216,7 +212,7 @@ fn position_of(id: Str) -> Int { id.to_int() else panic("a sample's ids are numb
 
 test "unfolded, each line cites just what its step relied on" (seed: u32) {
   sample = sample_of(seed, each(Shape.all))
-  lines = explained(sample, false).lines
+  lines = sample.unfolded()
   for line in lines {
     step = sample.steps[position_of(line.step)]
     cited = Set.of(line.cites.map(citation => meaning(lines, citation)))
@@ -284,7 +280,7 @@ test "a block isn't gone through again while it can still be cited" (seed: u32) 
 }
 
 test "a routine step is shown only for one of the reasons in NOTES.md" (seed: u32) {
-  lines = explained(sample_of(seed, each(Shape.all))).lines
+  lines = sample_of(seed, each(Shape.all)).explained().lines
   citations = lines.flat_map(line => line.cites)
   for at, line in lines {
     if line.role != :derived("by routine") { continue }
@@ -299,7 +295,7 @@ test "a routine step is shown only for one of the reasons in NOTES.md" (seed: u3
 test "the order that steps are added in makes no difference" (seed: u32, shuffle_seed: u32) {
   sample = sample_of(seed, each(Shape.all))
   expect explain(sample.derivation(shuffle_seed), "{sample.goal()}").lines
-    == explained(sample).lines
+    == sample.explained().lines
 }
 
 test "a stray premise is refused exactly when it spoils the reasoning, and for a true reason" (
@@ -312,7 +308,7 @@ test "a stray premise is refused exactly when it spoils the reasoning, and for a
   edit step = sample.steps[size - 1 - user % size]
   if step.kind is :plain | :routine { step.premises.push(Premise { step: stray % (size + 1) }) }
 
-  _ = explained(sample) catch problem {
+  _ = sample.explained() catch problem {
     expect not sample.is_sound() and is_true_of(problem, sample)
     return
   }

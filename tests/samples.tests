@@ -1,6 +1,6 @@
 // Random derivations, and a slow, plain reading of them that calls none of the package's passes.
 
-import argument { Argument, Block, Derivation, Options, explain }
+import argument { Argument, Block, Derivation, Line, Options, explain }
 import random
 
 // A step's id is its position, and the goal is last.
@@ -217,9 +217,15 @@ pub fn Sample.derivation(self, shuffle_seed: u32 = 0) -> Derivation {
   derivation
 }
 
-pub fn Sample.explained(self, options: Options) -> Argument {
+pub fn Sample.explained(self, options: Options = Options {}) -> Argument {
   explain(@derivation(), "{@goal()}", options)
 }
+
+pub fn Sample.unfolded(self, lemmas: [Text] = [], goal: Int? = none) -> List<Line> {
+  explain(@derivation(), "{goal else @goal()}", Options { should_fold: false, lemmas }).lines
+}
+
+pub fn ids_of(steps: [Int]) -> List<Text> { steps.map(at => "{at}") }
 
 // Returns each mix of the options that change an argument's lines.
 pub fn Sample.mixes(self, seed: u32) -> List<Options> {
@@ -228,7 +234,7 @@ pub fn Sample.mixes(self, seed: u32) -> List<Options> {
       + [2, 3].map(max_citations => Options { max_citations, facts_in_place })
   })
 
-  lemmas = @lemmas(seed).map(at => "{at}")
+  lemmas = ids_of(@lemmas(seed))
   without_lemmas + without_lemmas.map(options => Options { ..options, lemmas })
 }
 

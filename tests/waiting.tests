@@ -1,11 +1,7 @@
 // Tries the rules on losing lemmas and waiting for blocks, using only what a caller can see.
 
 import argument { Line, Options }
-import ./samples { Sample, Shape, sample_of }
-
-fn unfolded(sample: Sample, lemmas: [Text]) -> List<Line> {
-  sample.explained(Options { should_fold: false, lemmas }).lines
-}
+import ./samples { Sample, Shape, ids_of, sample_of }
 
 // A derived line, with the statements of the assumptions in force there.
 type Conclusion { step: Text, statement: Text, under: Set<Text> }
@@ -42,8 +38,8 @@ fn contested(usual: [Conclusion]) -> List<Text> {
 
 // Returns a random list of lemmas, and every pair of contested steps, alone and ahead of that list.
 fn lists_for(sample: Sample, seed: u32) -> List<List<Text>> {
-  steps = contested(conclusions(unfolded(sample, [])))
-  drawn = sample.lemmas(seed).map(at => "{at}")
+  steps = contested(conclusions(sample.unfolded()))
+  drawn = ids_of(sample.lemmas(seed))
   var lists: List<List<Text>> = [drawn]
   for first in steps {
     for second in steps {
@@ -57,7 +53,7 @@ fn lists_for(sample: Sample, seed: u32) -> List<List<Text>> {
 
 test "naming lemmas never loses one that the argument derives without them" (seed: u32) {
   sample = sample_of(seed, each(Shape.all))
-  usual = conclusions(unfolded(sample, []))
+  usual = conclusions(sample.unfolded())
   for lemmas in lists_for(sample, seed) {
     lines = sample.explained(Options { lemmas, should_fold: seed % 2 == 0 }).lines
     expect not lemmas.any(lemma => is_lost(lemma, usual, lines))
@@ -73,14 +69,14 @@ test "adding a lemma never makes an earlier one wait, unless the new one would b
   seed: u32,
 ) {
   sample = sample_of(seed, :rederived)
-  usual = conclusions(unfolded(sample, []))
+  usual = conclusions(sample.unfolded())
   outright = usual.filter(each => each.under.is_empty())
   for first in contested(usual) {
     for second in contested(usual) {
       listed: List<Text> = [first, second]
-      before = unfolded(sample, listed)
+      before = sample.unfolded(listed)
       for added in contested(usual).filter(lemma => not is_lost(lemma, usual, before)) {
-        after = unfolded(sample, listed + [added])
+        after = sample.unfolded(listed + [added])
         for lemma in outright.filter(each => listed.has(each.step)) {
           expect waits_of(lemma.statement, after) <= waits_of(lemma.statement, before)
         }
