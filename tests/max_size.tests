@@ -1,5 +1,5 @@
-// Tries max_size on random derivations. Only the tangled ones should run out of work before they're
-// too large.
+// Tries max_size on random derivations, and with lemmas. Only tangled input should run out of work
+// before it's too large.
 
 import argument { Options, explain }
 import /src/arranging { unfolded }
@@ -8,6 +8,7 @@ import /src/layout { lay_out }
 import /src/resolving { resolve }
 import /src/sketching { derivation_of }
 import /src/tangles { cascade, waiting_chain }
+import ./explaining { listed, naming, unworded }
 import ./samples { Sample, Shape, sample_of }
 
 test "max_size refuses just what's larger, and changes nothing that fits" (seed: u32) {
@@ -62,4 +63,42 @@ test "with any options, max_size either refuses the call or changes nothing" (
   }
 
   expect limited == explain(derivation, "G", options)
+}
+
+test "max_size doesn't cancel a lemma's move" {
+  whole = unworded(cascade(100), naming("X0"))
+  expect listed(cascade(100), "X0").starts_with("X0() X1(X0) ") and whole.lines.size == 305
+  expect unworded(cascade(100), naming("X0", Options { max_size: 7_000 })) == whole
+
+  limited = unworded(
+    cascade(100),
+    naming("X0", Options { max_size: each(506, 2_000) }),
+  ) catch :too_large(_) {
+    return
+  }
+
+  expect limited == whole
+}
+
+test "the call is refused if max_size leaves too little work to place the lemmas" {
+  tight = Options { max_size: 606 }
+  expect unworded(waiting_chain(100), tight) succeeds
+  expect unworded(waiting_chain(100), naming("X0", tight)) fails :too_large(606)
+  expect unworded(waiting_chain(100), naming("X0 F0", tight)) fails :not_a_conclusion("F0")
+}
+
+test "a bad lemma is reported ahead of having too little work to place the others" {
+  expect unworded(cascade(100), Options { max_size: 506 }) succeeds
+  expect unworded(cascade(100), Options { max_size: 505 }) fails :too_large(505)
+  expect unworded(cascade(100), naming("X0 O", Options { max_size: 506 })) fails :not_a_conclusion(
+    "O"
+  )
+}
+
+test "lemmas that bring out no repeat aren't refused, however much work they take" {
+  steps = List.filled_by(200, i => "A{i}?; L{i} < A{i}; Y{i} < L{i} S{i}; S{i + 1} < A{i}:Y{i}")
+  sketch = "B?; S0' < B; S0 < B:S0'; {steps.join("; ")}; G < S200"
+  lemmas = List.filled_by(200, i => "L{i}").reversed().join(" ")
+  expect unworded(sketch, naming(lemmas, Options { max_size: 1_005 }))
+    == unworded(sketch, naming(lemmas))
 }
