@@ -23,9 +23,8 @@ test "every other problem comes ahead of a bad lemma" {
   expect unworded("G < F", naming("Q")) fails :unknown_step(_)
   expect unworded("G < G", naming("Q")) fails :circular(_)
   expect unworded("A?; G < A", naming("Q")) fails :open_assumption("A")
-  expect unworded("A?; X < A; Y < X; G < A:X A:Y", naming("Q", Options {
-    max_size: 7,
-  })) fails :too_large(7)
+  tight = Options { max_size: 7 }
+  expect unworded("A?; X < A; Y < X; G < A:X A:Y", naming("Q", tight)) fails :too_large(7)
 }
 
 test "an id stands for the step that it was merged into" {

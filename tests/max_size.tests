@@ -66,17 +66,13 @@ test "with any options, max_size either refuses the call or changes nothing" (
 }
 
 test "max_size doesn't cancel a lemma's move" {
-  whole = unworded(cascade(100), naming("X0"))
-  expect listed(cascade(100), "X0").starts_with("X0() X1(X0) ") and whole.lines.size == 305
-  expect unworded(cascade(100), naming("X0", Options { max_size: 7_000 })) == whole
+  sketch = cascade(100)
+  whole = unworded(sketch, naming("X0"))
+  expect listed(sketch, "X0").starts_with("X0() X1(X0) ") and whole.lines.size == 305
+  expect unworded(sketch, naming("X0", Options { max_size: 7_000 })) == whole
 
-  limited = unworded(
-    cascade(100),
-    naming("X0", Options { max_size: each(506, 2_000) }),
-  ) catch :too_large(_) {
-    return
-  }
-
+  tight = Options { max_size: each(506, 2_000) }
+  limited = unworded(sketch, naming("X0", tight)) catch :too_large(_) { return }
   expect limited == whole
 }
 
@@ -84,15 +80,16 @@ test "the call is refused if max_size leaves too little work to place the lemmas
   tight = Options { max_size: 606 }
   expect unworded(waiting_chain(100), tight) succeeds
   expect unworded(waiting_chain(100), naming("X0", tight)) fails :too_large(606)
+
+  // A bad lemma is reported ahead of that.
   expect unworded(waiting_chain(100), naming("X0 F0", tight)) fails :not_a_conclusion("F0")
 }
 
-test "a bad lemma is reported ahead of having too little work to place the others" {
-  expect unworded(cascade(100), Options { max_size: 506 }) succeeds
+test "a bad lemma is reported at the least max_size that fits the argument" {
+  least = Options { max_size: 506 }
+  expect unworded(cascade(100), least) succeeds
   expect unworded(cascade(100), Options { max_size: 505 }) fails :too_large(505)
-  expect unworded(cascade(100), naming("X0 O", Options { max_size: 506 })) fails :not_a_conclusion(
-    "O"
-  )
+  expect unworded(cascade(100), naming("X0 O", least)) fails :not_a_conclusion("O")
 }
 
 test "lemmas that bring out no repeat aren't refused, however much work they take" {

@@ -186,7 +186,7 @@ test "a line only goes ahead of a waiting lemma if a block needs it, or a step f
   }
 }
 
-test "no lemma is folded or lost" (seed: u32) {
+test "no lemma is folded, and naming one neither adds nor removes its statement" (seed: u32) {
   sample = sample_of(seed, each(Shape.all))
   usual = sample.unfolded()
   named = sample.lemmas(seed).map(at => copy sample.steps[at].statement)

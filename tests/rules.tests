@@ -1,4 +1,6 @@
-// Tries each rule in NOTES.md on random derivations, using only what a caller can see.
+// Tries the general rules on random derivations, using only what a caller can see. The rules on
+// lemmas are tried in order.tests and waiting.tests, those on the two limits in max_citations.tests
+// and max_size.tests, and those on odd text in words.tests.
 
 import argument { Argument, Citation, Line, Options, Problem, Role, Span, explain }
 import ./samples { Premise, Sample, Shape, Step, sample_of }
