@@ -1,8 +1,10 @@
 # argument
 
-A Stet package that turns a solver's or a rule system's derivation into an argument that a person can read. It drops unused steps, derives each lemma once, folds routine steps away, indents whatever depends on an assumption, and numbers only the lines that are cited again.
+Solvers and rule systems can say why something holds, but their raw derivations are too tangled to read. This Stet package turns a derivation into a numbered argument for a person. It drops unused steps, derives each conclusion once, folds routine steps away, indents whatever depends on an assumption, and numbers only the lines that are cited again.
 
-Add it to your project with `stet add PATH_TO_THIS_FOLDER local/argument`.
+## Explaining a derivation
+
+Add the package to your project with `stet add PATH_TO_THIS_FOLDER local/argument`. Then save this program as frost.stet, and run it with `stet run frost.stet`.
 
 ```stet
 import local/argument { Block, Derivation }
@@ -51,38 +53,44 @@ and then the outline:
    a frost would ice the road  [from 3-4, by conditional proof]
 ```
 
-demo/main.stet is a larger example: a version conflict, with two cases that share a lemma.
+For a larger example, run `stet run demo/main.stet` in this folder. It explains a version conflict, with two cases that share a conclusion.
 
 ## Calls
 
+You can add steps and rules to a `Derivation` in any order.
+
 | Call | What it does |
 |-|-|
-| `rule(name, wording)` | Gives a rule a phrase that can follow a conclusion. It may be empty. |
-| `routine_rule(name, wording)` | The same, for a rule whose steps can be folded away. |
+| `rule(name, wording)` | Gives a rule a phrase that can follow a conclusion. If that's blank, the rule goes unmentioned. |
+| `routine_rule(name, wording)` | Adds a rule whose steps can be folded away. |
 | `fact(id, statement)` | Adds a starting fact. |
 | `assumption(id, statement)` | Adds a temporary assumption. |
 | `step(id, statement, rule, premises, blocks)` | Adds a conclusion. Each `Block` closes its assumptions, so a proof by cases has one for each case. |
-| `explain(derivation, goal, options)` | Returns an `Argument`. It fails with a `Problem` if the goal's reasoning is circular, names something unknown or leaves an assumption open, or if one of the `lemmas` isn't a derived step. |
+| `explain(derivation, goal, options)` | Returns an `Argument`. It fails with a `Problem` if the goal's reasoning is circular, names something unknown or leaves an assumption open. |
 | `prose(width)`, `outline()` | Write the argument in English. Without a width, prose isn't wrapped. |
-| `lines` | Holds the argument as data (src/line.stet), for writing HTML or another language yourself. |
+| `lines` | Holds the argument as data (src/line.stet), with your exact words, so that you can write HTML or another language yourself. |
 
-Steps and rules can be added in any order. **Steps with the same statement count as the same conclusion,** so don't use one text for two things. They have to match exactly, even in their spaces and line breaks. The package takes your word that each step follows from its premises.
+There are three things to watch for:
+- **The package takes your word that each step follows from its premises.**
+- **Steps with the same statement are the same conclusion,** so don't use one text for two things. The texts have to match exactly, even in their spaces and line breaks. If a conclusion has two derivations, one may be dropped, along with any facts that only it needed.
+- **Your words aren't escaped.** In an outline, a statement that starts with `| ` looks as if it's inside a block. The prose and the outline only write each line break as a space, and drop the spaces and tabs beside it and at either end.
 
-The prose and the outline write each line break in your words as a space, and drop the spaces and tabs beside it and at either end. Nothing else is escaped, so in an outline, a statement that starts with `| ` looks as if it's inside a block. `lines` has your exact words.
+## Options
 
-`Options { should_fold: false }` shows the routine steps too.
+Pass any mix of these to `explain`, as in `argument.Options { max_citations: 4 }`. All but `should_fold` are off by default. NOTES.md has their finer rules.
 
-## Making a search readable
+| Option | What it does |
+|-|-|
+| `should_fold` | If it's `false`, routine steps are shown like any others. |
+| `max_citations` | Shows a routine step if folding it would make a line cite more lines and blocks than this. A step with too many premises of its own may still go over, with nothing folded in. Try 4. |
+| `facts_in_place` | Gives each fact straight above the first line that cites it, even inside a block, and again if it's needed after that block has closed. |
+| `remind_beyond` | Has prose repeat a statement that it cites by number from more than this many lines below. Try 5. |
+| `lemmas` | Opens the argument with the conclusions whose ids you list. |
+| `max_size` | Refuses an argument that's too large. |
 
-A solver's search tends to open with all of its facts, and then cite many at once, from far below. Three options help with that, alone or together. They're off by default, and NOTES.md has their exact rules.
+### Making a search readable
 
-| Option | What it does | Try |
-|-|-|-|
-| `max_citations` | Shows a routine step if folding it would make a line cite more lines and blocks than this. A step with too many premises of its own may still go over, with nothing folded in. | 4, or 3 for shorter sentences and more of them |
-| `facts_in_place` | Gives each fact straight above the first line that cites it, even inside a block, and again if it's needed after that block has closed. | `true`, if there are blocks |
-| `remind_beyond` | Has prose repeat a statement that it cites by number from more than this many lines below. | 5, or 10 if your statements are long |
-
-demo/talks.stet searches for a way to fit three talks into two slots. Without the options, its argument opens with six facts. With `Options { max_citations: 4, facts_in_place: true, remind_beyond: 5 }`, it's:
+A solver's search tends to open with all of its facts, and then cite many at once, from far below. demo/talks.stet searches for a way to fit three talks into two slots. Without options, its argument opens with six facts. With `Options { max_citations: 4, facts_in_place: true, remind_beyond: 5 }`, it reads:
 
 ```text
     Suppose that A is in slot 1 (1). And since A can't share slot 1 with
@@ -109,23 +117,29 @@ From (1-5) and (6-10), and since A needs a slot, it follows that the
 talks don't fit.
 ```
 
-`stet run demo/talks.stet -- 6` does the same for six talks in five slots.
+`stet run demo/talks.stet` prints that, and `stet run demo/talks.stet -- 6` does the same for six talks in five slots.
 
-## Opening with your lemmas
+### Opening with your lemmas
 
-A conclusion normally turns up where it's first needed. To set out your key lemmas first, list their ids in `lemmas`:
+A conclusion normally turns up where it's first needed. Those in `lemmas` come first, in the order listed, each straight after whatever it needs that isn't shown yet. Each has a line of its own, even if its rule is routine.
 
 ```stet
-var steps = Derivation()
-steps.rule("so", "")
-steps.fact("last", "n ends in 4")
-steps.fact("sum", "n's digits add up to 9")
-steps.step("two", "2 divides n", "so", ["last"])
-steps.step("three", "3 divides n", "so", ["sum"])
-steps.step("six", "6 divides n", "so", ["two", "three"])
+import local/argument { Derivation, Options }
 
-Console.print(argument.explain(steps, "six", argument.Options { lemmas: ["three"] }).outline())
+fn main() {
+  var steps = Derivation()
+  steps.rule("so", "")
+  steps.fact("last", "n ends in 4")
+  steps.fact("sum", "n's digits add up to 9")
+  steps.step("two", "2 divides n", "so", ["last"])
+  steps.step("three", "3 divides n", "so", ["sum"])
+  steps.step("six", "6 divides n", "so", ["two", "three"])
+
+  Console.print(argument.explain(steps, "six", Options { lemmas: ["three"] }).outline())
+}
 ```
+
+That prints:
 
 ```text
    n's digits add up to 9  [given]
@@ -135,56 +149,45 @@ Console.print(argument.explain(steps, "six", argument.Options { lemmas: ["three"
    6 divides n  [from 1 and the line above]
 ```
 
-They come in the order listed, each straight after whatever it needs that isn't shown yet. Each has a line of its own, even if its rule is routine. An id that names a fact, an assumption or nothing fails with `not_a_conclusion`.
+A lemma doesn't always come first:
+- If the argument doesn't use it, it's left out, with no warning.
+- If it depends on an assumption, it stays in its block, and the whole block moves forward.
+- If an earlier block derives the same thing, your lemma may have to wait until after that block, so that no fact or lemma is lost. Your list is the order of priority, so another order may spare it.
 
-The argument's other rules still hold, so:
-- A lemma that the goal doesn't use is left out, with no warning. So is one that only serves a conclusion's second derivation, which is dropped.
-- Naming a step that isn't shown moves any shown step with the same statement. That goes for a dead end too, so take care with a statement such as "contradiction".
-- A lemma that depends on an assumption stays in its block. It comes first there, and the whole block moves forward. Ahead of the block come what the lemma needs, then any later lemmas that the block needs, and then the rest of what it needs.
-- If several blocks derive a lemma, only the first moves forward, even if another would show it sooner. To choose another, name a step that only that block has.
-- If an earlier block derives the same thing, it cites your lemma instead. But if that would lose a starting fact or any of your lemmas, yours waits until after that block, and so do its facts. A lemma counts as lost if it would only be derived under other assumptions than it had, or more of them.
+Naming a step that isn't shown moves any shown step with the same statement. That goes for a dead end too, so take care with a statement such as "contradiction".
 
-Your list is the order of priority. Each move is judged after those listed before it, so adding a lemma at the end never makes an earlier one wait, unless the new one would otherwise be lost. If a lemma waits and you'd rather it didn't, try another order. NOTES.md has the exact rules.
+### Limiting the size
 
-## Size
+A chain of a million steps takes a few seconds to explain and write. But a step is repeated in each separate block whose assumption it depends on, so **a small derivation can have an exponentially long argument.** An ordinary search that caches its results is enough to cause that. It can also be slow to nest blocks thousands deep, to merge many derivations of the same statements, or to name many lemmas when some statement is derived both in a block and outside it.
 
-A chain of a million steps, each with a new fact, takes a few seconds to explain and write both ways, with or without those three options or a thousand lemmas. Blocks can share their assumptions' ids freely: 200,000 steps that do take 0.25 GB. But some input is much slower:
-- A step has to be repeated in each separate block whose assumption it depends on, so a small derivation can have an exponentially long argument. A search that caches its results is enough. One of 120 steps became four million lines, in 2 GB, so `max_size` is worth setting even for input that you trust.
-- Blocks that are nested thousands deep can take quadratic time, and their indentation makes the text as large.
-- Where one statement has different derivations, merging them can be contrived to take quadratic or even exponential time, though the argument is short.
-- If any statement is derived both in a block and outside it, each lemma and each wait can take a pass over the argument. Most take far less. But a million steps took 30 s, where each of a thousand lemmas was in a block that needed the next one's.
+So set a limit, such as `Options { max_size: 10_000 }`, even for input that you trust. Then `explain` fails with `too_large` if it would lay out more steps and blocks than that, or would take far more work than that size should. Keep the limit modest, since the worst case grows with its square.
 
-If you don't trust the input, pass `Options { max_size: 10_000 }`. Then `explain` fails with `too_large` if it would lay out more steps and blocks than that, or if nesting, repeating and merging them takes far more work than that size should (NOTES.md has the rule). At that limit, the contrived inputs that we tried took under two seconds, or five with four million premises. The worst case still grows with the square of the limit, so keep it modest. Limit the input's own size and the length of its statements too, since `max_size` doesn't, and each line has its own copy of its statement.
+If you don't trust the input, also limit its own size and the length of its statements, since `max_size` doesn't. Nor does it count what other options add. `facts_in_place` can add a line for each premise, `remind_beyond` can add a statement for each, and a high `max_citations` can take longer.
 
-`max_size` either refuses a call or changes nothing. It doesn't count what the other options add. `facts_in_place` can add a line for each premise, and `remind_beyond` a statement: 2,000 blocks that each use the same 2,000 facts fit that limit, and in place they make four million lines and take 1.5 GB. Where routine steps are shared, the time can also grow with `max_citations`, so keep that small too. If `lemmas` brings out repeats, merging them has its own allowance of work, and beyond that the call fails with `too_large`. That's the only way that another option changes what `max_size` accepts.
-
-## What's proved, checked and tested
+## What's proved and what's only tested
 
 The proofs and checks are about the `lines` that `explain` returns. None is about the prose or the outline, or shows that `explain` returns at all.
 
-The rules on starting facts compare an argument with the plain one, which has no folding and no lemmas. That the plain one has your derivation's facts is only tested. If a conclusion has two derivations, it may show just one, and leave out the facts that only the other needs.
-
-**Proved:**
-- Folding never hides a starting fact, or adds one. With any mix of `should_fold`, `max_citations`, `facts_in_place` and `remind_beyond`, the goal's citations lead back to the same facts.
+**These are proved:**
+- Folding never hides a starting fact, or adds one. With any mix of `should_fold`, `max_citations`, `facts_in_place` and `remind_beyond`, the goal's citations lead back to the same facts as in the plain argument, which has no folding and no lemmas.
 - A line is numbered exactly when it begins or ends a cited block, or is cited from anywhere but straight below. "Straight below" skips over facts that the lower line cites too. The numbers count up from 1.
-- Reasoning that's accepted without `lemmas` fails with `not_a_conclusion` exactly when one of the ids names a fact, an assumption or nothing. Otherwise it's accepted, unless you set `max_size` and it fails with `too_large`. That your lemmas are shown, and where, is only tested.
+- Reasoning that's accepted without `lemmas` fails with `not_a_conclusion` exactly when one of their ids names a fact, an assumption or nothing. Otherwise it's accepted, unless you set `max_size` and it fails with `too_large`.
 
-**Checked on every call.** `explain` panics if a check fails, and it's proved that no `Argument` gets past them with one of these rules broken. That they never fail is only tested.
+**These are checked on every call.** `explain` panics if a check fails, and it's proved that no `Argument` gets past them with one of these rules broken. That they never fail is only tested.
 - Each citation points to an earlier line whose assumptions are still in force, or to a whole closed block. Each assumption stands at the top of a block.
-- No line derives or gives a statement while an earlier line with that statement is in force. Folded steps have no lines, so for them that's only tested, on the unfolded argument.
+- No line derives or gives a statement while an earlier line with that statement is in force.
 - The last line states the goal, outside every block. Its citations reach no assumption, except through the block that makes it.
-- No line that lists a folded step has more citations than `max_citations`. That each folded step is listed is only tested.
+- No line that lists a folded step has more citations than `max_citations`.
 - With any `lemmas`, the goal leads back to the same starting facts as with none.
 
-**Only tested,** on examples and on random derivations:
-- Each line cites just what its step and its folded steps relied on, and only the derivation's facts are given. Supplying a step twice loses no fact. A step with no premises is never folded, and a recalled line says what the line that it cites does.
-- Every step that's shown is used, no block is gone through again while it can be cited, and routine steps are folded wherever they can be.
-- `max_citations` changes no argument that's within it, and only shows a step that wouldn't fit its line, or that two lines then need. Where branches share nothing, it folds what a slow model does.
-- `facts_in_place` gives each fact where NOTES.md says, and moves no conclusion. `remind_beyond` repeats just the statements that are far enough back, and changes nothing else.
-- `lemmas` come in the order listed, and none is folded. Where each statement has one derivation and no lemma depends on an assumption, the lines outside blocks come in a slow model's order. With lemmas in blocks too, a line only comes before one for its sake or an earlier one's. A refusal names the first bad id, and any problem that the argument has without lemmas comes ahead of it.
-- No lemma is lost. Adding one makes no earlier one wait, unless the new one would be lost, and a waiting lemma's facts wait with it. That a lemma only waits when it has to is tested just on examples.
-- A conclusion is derived in a block only if it depends on one of that block's assumptions.
+**Everything else is only tested,** on examples and on random derivations. That includes these:
+- The plain argument has your derivation's facts, and each line cites just what its step and its folded steps relied on.
+- Every step that's shown is used, and is in a block only if it depends on one of that block's assumptions.
+- Routine steps are folded wherever they can be. Each is listed by its line, and none derives what's already known.
 - Circular or incomplete reasoning is refused for a true reason, and sound reasoning is accepted.
-- Each line's statement, depth and citations can be read back from the outline and from the prose. Each line break in your words is written as a space, and wrapping changes only where rows end.
-- If no two steps state the same thing, nothing is laid out only to be dropped. Supplying steps twice lays out no more reasoning.
-- `max_size` refuses what's too large, and changes no argument that it accepts, whatever the other options are. test/large.stet tries it, and the package's speed, at 100,000 steps, and test/memory.stet measures memory where blocks share their assumptions.
+- Each line's statement, depth and citations can be read back from the outline and from the prose.
+- `max_citations`, `facts_in_place` and `remind_beyond` follow their rules, and change nothing else.
+- Your lemmas come in the order listed, and none is folded or lost. That one only waits when it has to is tested just on examples.
+- `max_size` refuses what's too large, and changes no argument that it accepts. The scripts in test/ try it, and the package's speed and memory, on large derivations.
+
+To check all of this, run `stet prove --thorough` and then `stet test --thorough --scripts`. To read the code, start with argument.stet and then src/arranging.stet, which runs the passes.
