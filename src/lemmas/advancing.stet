@@ -145,7 +145,9 @@ fn Advancer.needs_of(self, draft: Draft, at: Size, waits: Waits) -> List<Size> {
   blocks = waits.blocks_for(at)
   if not blocks.is_empty() {
     steps = needs.partition_point(need => layout[need].kind is not :fact | :block(_))
-    needs = needs[..steps] + blocks + needs[steps..]
+    later = needs.split_off(steps)
+    needs.extend(blocks)
+    needs.append(later)
   }
 
   if layout[at].kind is :block(_) { @fixed_in(draft, inside_of(layout, at)) + needs } else { needs }

@@ -218,7 +218,7 @@ pub fn Draft.repeats_of(edit self, at: Size) -> List<Size> {
       holder = holders.get(@home(holder)) else @block_around(holder)
     }
 
-    holders[@home(twin)] = holder
+    if holder != twin { holders[@home(twin)] = holder }
     @home(holder) == @home(at) and @is_before(at, holder)
   })
 }
